@@ -1,0 +1,3 @@
+// The command comes once its parts are built.
+
+fn main() {}
