@@ -1,0 +1,45 @@
+// A supported platform, and the builds that it allows.
+import ./go_targets
+
+pub type Setting =
+  | on
+  | off
+  | custom    // The team may switch it on or leave it off.
+  | unstated  // Go sets it by itself, and the table doesn't say how.
+
+pub data Platform {
+  name: Text,
+  system: Text,
+  architecture: Text,
+  release: u64? = none,  // 21 for Go 1.21
+  listed: Map<Text, Setting> = Map(),
+}
+
+// Whether the platform's GOOS and GOARCH alone turn this tag on.
+pub fn Platform.is_target_tag(self, tag: Str) -> Bool {
+  tag == @system or tag == @architecture or go_targets.family(@system).any(name => name == tag)
+}
+
+pub fn Platform.setting(self, tag: Text) -> Setting {
+  if @is_target_tag(tag) { return :on }
+  if @listed.get(tag) is some(setting) { return setting }
+  if go_targets.release_number(tag) is some(wanted) {
+    release = @release else return :unstated
+    return if wanted <= release { :on } else { :off }
+  }
+
+  if tag == "gc" {
+    return if @listed.get("gccgo") == :on { :off } else { :on }
+  }
+
+  if go_targets.is_toolchain_tag(tag, @architecture) { :unstated } else { :off }
+}
+
+// Whether a build with exactly these tags on could happen on the platform. Custom and unstated
+// tags may go either way.
+pub spec fn Platform.allows(self, build: Set<Text>) -> Bool {
+  every tag: Text {
+    (if @setting(tag) is :on { build.has(tag) })
+      and (if @setting(tag) is :off { not build.has(tag) })
+  }
+}
