@@ -1,0 +1,71 @@
+import ./condition { Condition }
+import ./platforms { Platform }
+
+fn linux_with(custom: [Text]) -> Platform {
+  listed = Map.of(custom, tag => (tag, platforms.Setting.custom))
+  Platform { name: "linux", system: "linux", architecture: "amd64", listed }
+}
+
+// On `linux_with(["a", "b", "c"])`, linux is on, windows is off and cgo is unstated.
+type Name = a | b | c | linux | windows | cgo
+
+type Formula = leaf(Name) | no(Formula) | all(Formula, Formula) | one(Formula, Formula)
+
+fn Formula.condition(self) -> Condition {
+  match self {
+    :leaf(name) => :tag(name.name)
+    :no(inner) => :negated(inner.condition())
+    :all(left, right) => :both(left.condition(), right.condition())
+    :one(left, right) => :either(left.condition(), right.condition())
+  }
+}
+
+fn Formula.is_true(self, on: [Text]) -> Bool {
+  match self {
+    :leaf(name) => name == :linux or on.any(tag => tag == name.name)
+    :no(inner) => not inner.is_true(on)
+    :all(left, right) => left.is_true(on) and right.is_true(on)
+    :one(left, right) => left.is_true(on) or right.is_true(on)
+  }
+}
+
+fn subsets(tags: [Text]) -> List<List<Text>> {
+  var found: List<List<Text>> = [[]]
+  for tag in tags { found += found.map(subset => subset + [tag]) }
+  found
+}
+
+test "the search agrees with a truth table" (first: Formula, second: Formula, third: Formula) {
+  formula = Formula.all(first, :all(second, third))
+  condition = formula.condition()
+  match search(condition, linux_with(["a", "b", "c"]), 14) {  // 14 steps try all of three tags.
+    :builds(on) => expect formula.is_true(on) and formula.is_true(on + ["cgo"])
+    :ruled_out => expect not subsets(["a", "b", "c", "cgo"]).any(on => formula.is_true(on))
+    :unsettled(tags) => expect tags == ["cgo"] and condition.tags().has("cgo")
+    :out_of_steps => panic("the search repeated itself")
+  }
+}
+
+test "an unstated tag only matters if nothing else decides" {
+  linux = linux_with(["a"])
+  expect search(:either(:tag("cgo"), :tag("a")), linux, 9) == :builds(["a"])
+  expect search(:both(:tag("cgo"), :tag("windows")), linux, 9) == :ruled_out
+  expect search(:both(:tag("cgo"), :tag("a")), linux, 9) == :unsettled(["cgo"])
+  expect search(:negated(:tag("cgo")), linux, 9) == :unsettled(["cgo"])
+}
+
+test "an example leaves tags off where it can" {
+  expect search(:either(:tag("a"), :negated(:tag("b"))), linux_with(["a", "b"]), 9) == :builds([])
+}
+
+test "a search that's cut short rules nothing out" {
+  contradiction = Condition.both(:tag("a"), :negated(:tag("a")))
+  expect search(contradiction, linux_with(["a"]), each(0, 1)) == :out_of_steps
+  expect search(contradiction, linux_with(["a"]), 2) == :ruled_out
+}
+
+test "a contradiction is found without trying the tags that don't matter" {
+  var hard = Condition.both(:tag("z"), :negated(:tag("z")))
+  for n in 0..40 { hard = :both(:either(:tag("x{n}"), :tag("y{n}")), hard) }
+  expect search(hard, linux_with(hard.tags()), 2) == :ruled_out
+}
