@@ -1,0 +1,59 @@
+const sample = """
+  # name | GOOS/GOARCH | implied     | custom
+  *      |             | go1.26 gc   | cgo integration
+
+  server | linux/amd64 | !race linux | netgo  # our main one
+  legacy | aix/ppc64   | go1.18 go1.9 gccgo !cgo |
+  """
+
+test "a row adds to the * row" {
+  server = parse(sample)[0]
+  expect (server.name, server.system, server.architecture) == ("server", "linux", "amd64")
+  expect server.setting(each("go1.26", "gc", "linux")) == :on
+  expect server.setting(each("cgo", "integration", "netgo")) == :custom
+  expect server.setting(each("race", "gccgo", "go1.27")) == :off
+}
+
+test "a row overrides the * row" {
+  legacy = parse(sample)[1]
+  expect legacy.setting(each("go1.18", "gccgo")) == :on
+  expect legacy.setting(each("cgo", "gc", "go1.19", "netgo")) == :off
+  expect legacy.setting("race") == :unstated
+}
+
+test "a table that was saved on Windows reads the same" {
+  expect parse("\u{feff}" + sample.replace("\n", "\r\n")) == parse(sample)
+}
+
+fn refusal(text: Str) -> Text {
+  _ = parse(text) catch e { return e.message() }
+  "accepted"
+}
+
+test "a doubtful table is refused" {
+  expect refusal(each("", "# nothing\n", "* | | cgo |")) == "it lists no platforms"
+  expect refusal(each("a | js/wasm | cgo", "a | js/wasm | | |"))
+    == "line 1: expected NAME | GOOS/GOARCH | implied tags | custom tags"
+  expect parse(each("a b", "a,b", "") + " | js/wasm | |") fails :bad_row(1, :bad_name(_))
+  expect refusal("a | js/wasm | |\n\na | aix/ppc64 | |")
+    == "line 3: there's already a platform named a"
+  expect parse("a | {each("linx/amd64", "linux/x64", "linux", "")} | |") fails :bad_row(
+    1,
+    :bad_target(_),
+  )
+  expect parse(each("a | js/wasm | |", "* | | |") + "\n* | | |") fails :bad_row(
+    2,
+    :misplaced_shared_row,
+  )
+  expect parse("* | js/wasm | |") fails :bad_row(1, :misplaced_shared_row)
+  expect refusal("a | js/wasm | | x,y") == "line 1: 'x,y' isn't a build tag"
+  expect refusal("a | js/wasm | | !x") == "line 1: '!x' isn't a build tag"
+  expect refusal("a | js/wasm | " + each("x | x", "x !x |", "!x | x"))
+    == "line 1: x is listed in two ways"
+  expect refusal("a | js/wasm | gc gccgo |") == "line 1: gccgo is listed in two ways"
+  expect refusal("a | ios/arm64 | !darwin |") == "line 1: darwin is always on for this GOOS/GOARCH"
+  expect parse("a | js/wasm | " + each("!go1.22 |", "| go1.22", "| gccgo")) fails :bad_row(
+    1,
+    :implied_only(_),
+  )
+}
