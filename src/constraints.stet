@@ -1,0 +1,79 @@
+// Turns a file's constraint lines into one condition, within caps on its size and depth.
+import ./condition { Condition }
+import ./go_syntax { GoSyntax }
+
+// Real constraints have a few dozen nodes. Each tag and each operator is one, and a chain such as
+// a || b || c is one level deeper for each operator.
+const max_nodes = 2000
+const max_depth = 200
+
+pub type ConstraintError = malformed(reason: Text) | too_large | too_deep | no_answer
+
+pub fn ConstraintError.message(self) -> Text {
+  match self {
+    :malformed(reason) => "its constraint is malformed: {reason}"
+    :too_large => "its constraint has more than {max_nodes} tags and operators"
+    :too_deep => "its constraint is more than {max_depth} levels deep"
+    :no_answer => "Go's parser gave no answer"
+  }
+}
+
+spec fn nodes(tree: Condition) -> Int {
+  match tree {
+    :constant(_) | :tag(_) => 1
+    :negated(inner) => 1 + nodes(inner)
+    :both(left, right) | :either(left, right) => 1 + nodes(left) + nodes(right)
+  }
+}
+
+spec fn depth(tree: Condition) -> Int {
+  claim result >= 1
+
+  match tree {
+    :constant(_) | :tag(_) => 1
+    :negated(inner) => 1 + depth(inner)
+    :both(left, right) | :either(left, right) => 1 + max(depth(left), depth(right))
+  }
+}
+
+// Returns none if the tree has more than `levels` levels, and never descends below those.
+fn count_nodes(tree: Condition, levels: Size) -> Int? {
+  claim (result is none) == (depth(tree) > levels)
+  claim if result is some(count) { count == nodes(tree) }
+
+  if levels == 0 { return none }
+  match tree {
+    :constant(_) | :tag(_) => 1
+    :negated(inner) => 1 + try count_nodes(inner, levels - 1)
+    :both(left, right) | :either(left, right) =>
+      1 + (try count_nodes(left, levels - 1)) + (try count_nodes(right, levels - 1))
+  }
+}
+
+fn check_caps(tree: Condition) {
+  claim succeeds == (nodes(tree) <= 2000 and depth(tree) <= 200)
+
+  count = count_nodes(tree, max_depth) else fail ConstraintError.too_deep
+  if count > max_nodes { fail ConstraintError.too_large }
+}
+
+fn parse_line(line: Str) -> Condition {
+  match GoSyntax.parse_constraint(line, max_depth) {
+    :ok(tree) => tree else fail ConstraintError.too_deep
+    :failed(error) => fail ConstraintError.malformed(error.message)
+    :timed_out | :canceled | :malformed => fail ConstraintError.no_answer
+  }
+}
+
+// A file has to satisfy all of its lines, so the caps are on all of them together.
+pub fn parse(lines: [Text]) -> Condition {
+  claim if succeeds { nodes(result) <= 2000 and depth(result) <= 200 }
+
+  var whole = Condition.constant(true)
+  for line in lines {
+    whole = condition.both(whole, parse_line(line))
+    check_caps(whole)
+  }
+
+  whole
+}

@@ -1,0 +1,15 @@
+// Go's own parsers, which run in a sandbox. The other half is go_syntax.go.
+import glue
+import ./condition { Condition }
+
+pub type LineKind = go_build | plus_build | comment
+
+pub port GoSyntax {
+  // Says whether a // comment is a constraint, and in which syntax.
+  classify(line: Str) readonly -> LineKind
+
+  // Returns the expression tree of a constraint. A value of over 256 levels can't leave the
+  // sandbox, so the result is none if the tree has more than `max_depth`.
+  parse_constraint(line: Str, max_depth: Int) readonly within 30s
+    -> ok(Condition?) | failed(glue.LibraryError)
+}
