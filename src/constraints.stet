@@ -7,11 +7,17 @@ import ./go_syntax { GoSyntax }
 const max_nodes = 2000
 const max_depth = 200
 
-pub type ConstraintError = malformed(reason: Text) | too_large | too_deep | no_answer
+pub type ConstraintError =
+  | malformed(reason: Text)
+  | not_go(reason: Text)
+  | too_large
+  | too_deep
+  | no_answer
 
 pub fn ConstraintError.message(self) -> Text {
   match self {
     :malformed(reason) => "its constraint is malformed: {reason}"
+    :not_go(reason) => "it doesn't begin as valid Go: {reason}"
     :too_large => "its constraint has more than {max_nodes} tags and operators"
     :too_deep => "its constraint is more than {max_depth} levels deep"
     :no_answer => "Go's parser gave no answer"

@@ -6,6 +6,9 @@ import (
 	"errors"
 	"fmt"
 	"go/build/constraint"
+	"go/parser"
+	"go/token"
+	"strconv"
 	"strings"
 	"unicode"
 )
@@ -80,4 +83,17 @@ func toCondition(expr constraint.Expr) Condition {
 		return ConditionEither{toCondition(expr.X), toCondition(expr.Y)}
 	}
 	panic(fmt.Sprintf("unknown kind of expression: %T", expr))
+}
+
+func ImportsC(_ context.Context, source []byte) (bool, error) {
+	file, err := parser.ParseFile(token.NewFileSet(), "", source, parser.ImportsOnly)
+	if err != nil {
+		return false, errors.New(strings.ToValidUTF8(err.Error(), "?"))
+	}
+	for _, spec := range file.Imports {
+		if path, _ := strconv.Unquote(spec.Path.Value); path == "C" {
+			return true, nil
+		}
+	}
+	return false, nil
 }

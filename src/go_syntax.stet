@@ -12,4 +12,7 @@ pub port GoSyntax {
   // sandbox, so the result is none if the tree has more than `max_depth`.
   parse_constraint(line: Str, max_depth: Int) readonly within 30s
     -> ok(Condition?) | failed(glue.LibraryError)
+
+  // Says whether a file imports "C". Fails unless it's valid Go up to the end of its imports.
+  imports_c(source: [u8]) readonly within 30s -> ok(Bool) | failed(glue.LibraryError)
 }

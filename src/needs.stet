@@ -1,0 +1,54 @@
+// What a file needs in order to be compiled, from its name and its contents.
+import ./condition { Condition }
+import ./constraints { ConstraintError }
+import ./go_syntax { GoSyntax }
+import ./go_targets
+import ./header
+
+pub data Needs { from_name: Condition, from_header: Condition, imports_c: Bool }
+
+// `name` has no folders in it.
+pub fn Needs.of(name: Str, source: [u8]) -> Needs {
+  // This comes first, since the header is only well defined if it's valid Go.
+  imports_c = match GoSyntax.imports_c(source) {
+    :ok(answer) => answer
+    :failed(error) => fail ConstraintError.not_go(error.message)
+    :timed_out | :canceled | :malformed => fail ConstraintError.no_answer
+  }
+
+  from_header = constraints.parse(header.constraint_lines(source))
+  Needs { from_name: name_condition(name), from_header, imports_c }
+}
+
+pub fn Needs.condition(self) -> Condition {
+  claim every build: Set<Text> {
+    result.holds(build)
+      == (@from_name.holds(build)
+        and @from_header.holds(build)
+        and (not @imports_c or build.has("cgo")))
+  }
+
+  stated = condition.both(@from_name, @from_header)
+  if @imports_c { condition.both(stated, :tag("cgo")) } else { stated }
+}
+
+pub fn is_hidden(name: Str) -> Bool { name.starts_with("_") or name.starts_with(".") }
+
+// Go looks for _GOOS, _GOARCH or _GOOS_GOARCH before the first dot, and before any _test.
+fn name_condition(name: Str) -> Condition {
+  if is_hidden(name) { return :constant(false) }
+
+  (stem, _) = name.cut('.')
+  (front, some(last)) = stem.trim_suffix("_test").cut_last('_') else return :constant(true)
+  if go_targets.is_architecture(last)
+      and front.cut_last('_').1 is some(system)
+      and go_targets.is_system(system) {
+    return :both(:tag(system), :tag(last))
+  }
+
+  if go_targets.is_system(last) or go_targets.is_architecture(last) {
+    :tag(last)
+  } else {
+    :constant(true)
+  }
+}
