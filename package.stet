@@ -5,3 +5,5 @@ limits src/main.stet
   may read args
 
 foreign src/go_syntax sandboxed
+
+foreign src/reference/go_build sandboxed

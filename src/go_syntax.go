@@ -85,15 +85,16 @@ func toCondition(expr constraint.Expr) Condition {
 	panic(fmt.Sprintf("unknown kind of expression: %T", expr))
 }
 
-func ImportsC(_ context.Context, source []byte) (bool, error) {
+func ParsePreamble(_ context.Context, source []byte) (Preamble, error) {
 	file, err := parser.ParseFile(token.NewFileSet(), "", source, parser.ImportsOnly)
 	if err != nil {
-		return false, errors.New(strings.ToValidUTF8(err.Error(), "?"))
+		return Preamble{}, errors.New(strings.ToValidUTF8(err.Error(), "?"))
 	}
+	preamble := Preamble{PackageName: file.Name.Name}
 	for _, spec := range file.Imports {
 		if path, _ := strconv.Unquote(spec.Path.Value); path == "C" {
-			return true, nil
+			preamble.ImportsC = true
 		}
 	}
-	return false, nil
+	return preamble, nil
 }

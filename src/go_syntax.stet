@@ -4,6 +4,8 @@ import ./condition { Condition }
 
 pub type LineKind = go_build | plus_build | comment
 
+pub data Preamble { package_name: Text, imports_c: Bool }
+
 pub port GoSyntax {
   // Says whether a // comment is a constraint, and in which syntax.
   classify(line: Str) readonly -> LineKind
@@ -13,6 +15,6 @@ pub port GoSyntax {
   parse_constraint(line: Str, max_depth: Int) readonly within 30s
     -> ok(Condition?) | failed(glue.LibraryError)
 
-  // Says whether a file imports "C". Fails unless it's valid Go up to the end of its imports.
-  imports_c(source: [u8]) readonly within 30s -> ok(Bool) | failed(glue.LibraryError)
+  // Fails unless the file is valid Go up to the end of its imports.
+  parse_preamble(source: [u8]) readonly within 30s -> ok(Preamble) | failed(glue.LibraryError)
 }

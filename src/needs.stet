@@ -1,35 +1,45 @@
 // What a file needs in order to be compiled, from its name and its contents.
 import ./condition { Condition }
 import ./constraints { ConstraintError }
-import ./go_syntax { GoSyntax }
+import ./go_syntax { GoSyntax, Preamble }
 import ./go_targets
 import ./header
 
-pub data Needs { from_name: Condition, from_header: Condition, imports_c: Bool }
+pub data Needs { from_name: Condition, from_header: Condition, from_code: Condition }
 
 // `name` has no folders in it.
 pub fn Needs.of(name: Str, source: [u8]) -> Needs {
   // This comes first, since the header is only well defined if it's valid Go.
-  imports_c = match GoSyntax.imports_c(source) {
-    :ok(answer) => answer
+  preamble = match GoSyntax.parse_preamble(source) {
+    :ok(parsed) => parsed
     :failed(error) => fail ConstraintError.not_go(error.message)
     :timed_out | :canceled | :malformed => fail ConstraintError.no_answer
   }
 
-  from_header = constraints.parse(header.constraint_lines(source))
-  Needs { from_name: name_condition(name), from_header, imports_c }
+  if preamble.imports_c and name.ends_with("_test.go") {
+    fail ConstraintError.not_go("a test can't use cgo")
+  }
+
+  Needs {
+    from_name: name_condition(name),
+    from_header: constraints.parse(header.constraint_lines(source)),
+    from_code: code_condition(preamble),
+  }
 }
 
 pub fn Needs.condition(self) -> Condition {
   claim every build: Set<Text> {
     result.holds(build)
-      == (@from_name.holds(build)
-        and @from_header.holds(build)
-        and (not @imports_c or build.has("cgo")))
+      == (@from_name.holds(build) and @from_header.holds(build) and @from_code.holds(build))
   }
 
-  stated = condition.both(@from_name, @from_header)
-  if @imports_c { condition.both(stated, :tag("cgo")) } else { stated }
+  condition.both(condition.both(@from_name, @from_header), @from_code)
+}
+
+fn code_condition(preamble: Preamble) -> Condition {
+  // Go never compiles a package of this name.
+  if preamble.package_name == "documentation" { return :constant(false) }
+  if preamble.imports_c { :tag("cgo") } else { :constant(true) }
 }
 
 pub fn is_hidden(name: Str) -> Bool { name.starts_with("_") or name.starts_with(".") }

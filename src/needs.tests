@@ -31,6 +31,6 @@ test "only the top of a file has to be valid Go" {
 }
 
 test "a parser that doesn't answer gives no condition" {
-  GoSyntax.imports_c.answer_next(each(:timed_out, :canceled, :malformed))
+  GoSyntax.parse_preamble.answer_next(each(:timed_out, :canceled, :malformed))
   expect needed_by("a.go") fails :no_answer
 }

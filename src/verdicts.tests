@@ -1,5 +1,7 @@
 import ./constraints
+import ./needs { Needs }
 import ./platform_table
+import ./reference/go_build { GoBuild }
 
 const table_text = """
   linux   | linux/amd64   |      | a b
@@ -44,4 +46,91 @@ test "a drop strands the files that only the dropped platforms build" {
 test "a drop can put a file in doubt, or end the doubt" {
   expect verdict_on("cgo", drop: 1) is :undecided(_)
   expect verdict_on("windows && race", drop: 1) == :stranded(none)
+}
+
+// Fails unless the verdict on a file is what Go does with it, under every choice of custom tags.
+fn expect_go_agrees(name: Str, source: Str, goos: Str, goarch: Str) {
+  table = platform_table.parse("only | {goos}/{goarch} | go1.21 | a b cgo")
+  var choices: List<List<Text>> = [[]]
+  for tag in ["a", "b", "cgo"] { choices += choices.map(choice => choice + [tag]) }
+  working = choices.filter(tags => GoBuild.compiles(name, source, goos, goarch, tags))
+
+  file = Needs.of(name, source) catch _ {
+    expect working.is_empty()
+    return
+  }
+
+  match judge(file.condition(), table, [], 100) {
+    :live(example) => expect working.has(example.switched_on.sorted())
+    :dead => expect working.is_empty()
+    :stranded(_) | :undecided(_) => panic("the table settles every tag")
+  }
+}
+
+table HeaderLine         | text: Str {
+  blank                  | ""
+  blank_crlf             | " \r"
+  comment                | "// hello /*"
+  block                  | "/* a */"
+  block_with_constraint  | "/*\n//go:build windows\n\n// +build windows\n\n*/"
+  constraint_after_block | "/* a */ //go:build windows"
+  go_tags                | "//go:build a && !b || windows"
+  go_family              | "\t//go:build unix && !linux"
+  go_release             | "//go:build go1.21 && !go1.22 && gc && !cgo"
+  go_malformed           | "//go:build a &&"
+  plus_tags              | "// +build a,!cgo darwin"
+  plus_not               | "//+build !a"
+  plus_wide_space        | "//\u{a0}+build\u{2003}b\u{a0}"
+  plus_ignore            | "// +build ignore"
+}
+
+table NamePart | text: Str {
+  linux        | "_linux"
+  darwin       | "_darwin"
+  arm          | "_arm64"
+  amd          | "_amd64"
+  tests        | "_test"
+  other        | "_unix"
+  underscore   | "_"
+  dot          | ".pb"
+}
+
+table Target | goos: Str | goarch: Str {
+  linux      | "linux"   | "amd64"
+  android    | "android" | "arm64"
+  ios        | "ios"     | "arm64"
+  windows    | "windows" | "amd64"
+}
+
+test "Go agrees about headers" (lines: [HeaderLine?; 5], imports_c: Bool, target: Target) {
+  top = lines.filter_map(line => line.map(chosen => "{chosen.text}\n")).join("")
+  body = if imports_c { "package p\nimport \"C\"\n" } else { "package p\n" }
+  expect_go_agrees("a.go", top + body, target.goos, target.goarch)
+}
+
+test "Go agrees about names" (
+  has_stem: Bool,
+  parts: List<NamePart>,
+  imports_c: Bool,
+  target: Target,
+) {
+  name = (if has_stem { "linux" } else { "" }) + parts.map(part => part.text).join("") + ".go"
+  body = if imports_c { "package p\nimport \"C\"\n" } else { "package p\n" }
+  expect_go_agrees(name, body, target.goos, target.goarch)
+}
+
+const every_system = "aix android darwin dragonfly freebsd hurd illumos ios js linux nacl netbsd openbsd plan9 solaris wasip1 windows zos"
+
+test "Go agrees about each system's family" {
+  for goos in every_system.words() {
+    for tag in "{every_system} unix".words() {
+      expect_go_agrees("a.go", "//go:build {tag}\npackage p", goos, "amd64")
+      expect_go_agrees("a_{tag}.go", "package p", goos, "amd64")
+    }
+  }
+}
+
+test "Go agrees about a test that uses cgo, and about package documentation" {
+  expect_go_agrees("a_test.go", "package p\nimport \"C\"", "linux", "amd64")
+  expect_go_agrees("a.go", "package documentation", "linux", "amd64")
 }
