@@ -1,0 +1,61 @@
+import ./needs { Needs }
+import ./platform_table
+import ./verdicts
+
+const table_text = """
+  linux | linux/amd64   |      | a b
+  mac   | darwin/arm64  | !cgo | a
+  win   | windows/amd64 | !cgo |
+  """
+
+// Explains a file's verdict, with the last `drop` platforms of the table dropped.
+fn said(constraint: Str, name: Str = "a.go", drop: Size = 0, code: Str = "package p") -> Text {
+  all = platform_table.parse(table_text)
+  (kept, dropped) = (all[..all.size - drop], all[all.size - drop..])
+  file =
+    Needs.of(name, if constraint.is_empty() { code } else { "//go:build {constraint}\n{code}" })
+  verdict(verdicts.judge(file.condition(), kept, dropped, 4), file, kept, dropped)
+}
+
+test "a live file names its platform and tags" {
+  expect said("b && a") == "linux (linux/amd64) with a,b"
+  expect said("arm64") == "mac (darwin/arm64) with no custom tags"
+}
+
+test "a dead file names the tags that stand in its way on each platform" {
+  expect said("", "a_plan9.go") == "its name needs plan9; on every platform, plan9 is off"
+  expect said("!unix || old || older", "a_linux.go")
+    == "its name needs linux; its constraint needs !unix || old || older; "
+      + "on linux, unix is on and old, older are off; on mac,win, linux is off"
+  expect said("!linux", code: "package p; import \"C\"")
+    == "its constraint needs !linux; its import of C needs cgo; "
+      + "on linux, linux is on; on mac,win, cgo is off"
+}
+
+test "a contradiction is shown without the tags that the platform fixes" {
+  expect said("unix && a && !a")
+    == "its constraint needs unix && a && !a; "
+      + "on linux,mac, no choice of tags satisfies a && !a; on win, unix is off"
+}
+
+test "files that Go ignores say so" {
+  expect said("", "_a.go") == "Go ignores names that begin with _ or ."
+  expect said("", code: "package documentation") == "Go ignores package documentation"
+  expect said("ignore")
+    .ends_with("CAUTION: files tagged ignore are often run by name, as by go generate")
+}
+
+test "an undecided file says what's missing" {
+  expect said("cgo || race")
+    == "on linux, the table has to say how Go sets cgo, race; "
+      + "on mac,win, the table has to say how Go sets race"
+  expect said("(a || b) && (a || !b) && (!a || b) && (!a || !b)")
+    == "on linux, the search ran out of steps"
+}
+
+test "a stranded file says where it's built today" {
+  expect said("!unix", drop: 1)
+    == "built today on win (windows/amd64) with no custom tags; "
+      + "its constraint needs !unix; on every platform that's left, unix is on"
+  expect said("race", drop: 3) == "undecided today; no platform is left"
+}
