@@ -10,8 +10,10 @@ pub data Question { kept: List<Platform>, dropped: List<Platform>, max_steps: Si
 
 pub type Status = live | dead | stranded | undecided | skipped
 
+pub type FileId = (Int, Int)  // a device and an inode
+
 // `name` is the path below the source folder.
-pub data Finding { name: Text, status: Status, explanation: Text }
+pub data Finding { name: Text, status: Status, explanation: Text, file: FileId? = none }
 
 // Control characters are replaced, so that no name or comment can pose as another line.
 pub fn Finding.line(self, folder: Str) -> Text {
@@ -50,13 +52,28 @@ fn examine_source(name: Str, source: [u8], question: Question) -> Finding {
   }
 }
 
+// Go judges a symbolic link by the link's own name, and the contents that it leads to.
 fn examine_file(entry: io.WalkEntry, question: Question) -> Finding {
-  if entry.stat.kind != :file { return undecided(entry.name, "it isn't a regular file") }
-  source = io.read(entry.path) catch e {
-    return undecided(entry.name, "it can't be read: {e.reason}")
+  {
+    target = io.stat(entry.path) else return undecided(entry.name, "it leads to no file")
+    if target.kind != :file { return undecided(entry.name, "it isn't a regular file") }
+    Finding {
+      ..examine_source(entry.name, io.read(entry.path), question),
+      file: (target.device, target.inode),
+    }
+  } catch e {
+    undecided(entry.name, "it can't be read: {e.reason}")
   }
+}
 
-  examine_source(entry.name, source, question)
+// A file that's dead under its own name may be compiled through a link, which deleting it would
+// break. `links` has the names of the links that may be in use, by the file that each leads to.
+fn spare_if_linked(edit finding: Finding, links: Map<FileId, List<Text>>) {
+  if finding.status is not :dead | :stranded { return }
+  file = finding.file else return
+  names = links.get(file) else return
+  link = names.first_where(name => name != finding.name) else return
+  finding = undecided(finding.name, "the link {link} leads to the same file, and isn't dead")
 }
 
 // Returns the findings in order of name. Fails only if the folder itself can't be read.
@@ -68,6 +85,7 @@ pub fn audit(folder: Path, question: Question) -> List<Finding> {
     on_failure: (name, e) => findings.push(undecided(name, "the folder can't be read: {e.reason}")),
   )
 
+  var links = Map<FileId, List<Text>>()
   for entry in entries {
     if entry.stat.kind == :folder {
       if is_skipped_folder(entry.name) {
@@ -78,10 +96,16 @@ pub fn audit(folder: Path, question: Question) -> List<Finding> {
         })
       }
     } else if entry.name.ends_with(".go") {
-      findings.push(examine_file(entry, question))
+      finding = examine_file(entry, question)
+      if entry.stat.kind == :link and finding.status != :dead and finding.file is some(file) {
+        links.get_or_insert(file, []).push(entry.name)
+      }
+
+      findings.push(finding)
     }
   }
 
+  for edit finding in findings { spare_if_linked(edit finding, links) }
   findings.sort_by(finding => finding.name[..])
   findings
 }

@@ -39,3 +39,28 @@ test "folders that Go passes over aren't entered" {
   expect findings().count(finding => finding.name.contains(folder)) == 1
   expect findings().any(finding => finding.name == "sub/{folder}" and finding.status == :skipped)
 }
+
+fn statuses() -> List<Text> {
+  findings().map(finding => "{finding.name} {finding.status.name}")
+}
+
+test "a file that's compiled through a link is spared" {
+  file_details.make_symlink("a_plan9.go", "src/x_linux.go")
+  file_details.make_symlink("sub/b_windows.go", "src/y.go")
+  expect statuses()
+    == ["a_plan9.go undecided", "sub/b_windows.go undecided", "x_linux.go live", "y.go live"]
+  expect findings()[0].explanation == "the link x_linux.go leads to the same file, and isn't dead"
+}
+
+test "a link is judged by its own name" {
+  file_details.make_symlink("a_plan9.go", "src/x_aix.go")
+  file_details.make_symlink("nowhere.go", "src/y.go")
+  expect statuses()
+    == ["a_plan9.go dead", "sub/b_windows.go stranded", "x_aix.go dead", "y.go undecided"]
+}
+
+test "a stranded link keeps its file from being dead today" {
+  file_details.make_symlink("a_plan9.go", "src/x_windows.go")
+  expect statuses()
+    == ["a_plan9.go undecided", "sub/b_windows.go stranded", "x_windows.go stranded"]
+}
