@@ -37,6 +37,7 @@ spec fn switches_on(build: Set<Text>, platform: Platform, switched_on: [Text]) -
 pub fn search(condition: Condition, platform: Platform, max_steps: Size) -> Outcome {
   claim if result is :ruled_out { never_builds(condition, platform) }
   claim if result is :builds(switched_on) { is_example(condition, platform, switched_on) }
+  claim terminates
 
   var steps_left = max_steps
   explore(left_open(condition, platform), platform, edit steps_left)
@@ -94,6 +95,8 @@ fn explore(condition: Condition, platform: Platform, edit steps_left: Size) -> O
   }
 
   claim if result is :out_of_steps { steps_left == 0 }
+  claim steps_left <= old steps_left
+  decreases steps_left
 
   if condition is :constant(value) {
     return if value { :builds([]) } else { :ruled_out }
@@ -119,8 +122,11 @@ fn explore(condition: Condition, platform: Platform, edit steps_left: Size) -> O
 // A value to try for a tag, which is one of `alternatives` ways to satisfy part of a condition.
 type Guess { tag: Text, is_on: Bool, alternatives: Int }
 
-// Picks a custom tag that helps to make the condition equal `wanted`, from the part that has the
-// fewest alternatives. So forced tags come first, and a wrong guess fails early.
+// Forced tags come first. Next come the parts that need a tag switched on, since leaving tags off
+// satisfies the others. Among equals, fewer alternatives make a wrong guess fail sooner.
+fn Guess.rank(self) -> (Bool, Bool, Int) { (@alternatives > 1, not @is_on, @alternatives) }
+
+// Picks a custom tag that helps to make the condition equal `wanted`.
 fn best_guess(condition: Condition, wanted: Bool, platform: Platform) -> Guess? {
   claim if result is some(guess) {
     condition.mentions(guess.tag) and platform.setting(guess.tag) is :custom
@@ -139,7 +145,7 @@ fn best_guess(condition: Condition, wanted: Bool, platform: Platform) -> Guess? 
       second = best_guess(right, wanted, platform) else return first
       needs_both = (condition is :both(_, _)) == wanted
       if needs_both {
-        return if second.alternatives < first.alternatives { second } else { first }
+        return if second.rank() < first.rank() { second } else { first }
       }
 
       // Leaving a tag off is preferred, since that makes for a simpler example.

@@ -69,3 +69,21 @@ test "a contradiction is found without trying the tags that don't matter" {
   for n in 0..40 { hard = :both(:either(:tag("x{n}"), :tag("y{n}")), hard) }
   expect search(hard, linux_with(hard.tags()), 2) == :ruled_out
 }
+
+test "tags that exclude each other are chosen without backtracking" {
+  // Each of 8 parts needs one of 8 slots, and no two may share.
+  var whole = Condition.constant(true)
+  for part in 0..8 {
+    var some_slot = Condition.constant(false)
+    for slot in 0..8 {
+      some_slot = :either(some_slot, :tag("t{part}_{slot}"))
+      for other in 0..part {
+        whole = :both(whole, :negated(:both(:tag("t{part}_{slot}"), :tag("t{other}_{slot}"))))
+      }
+    }
+
+    whole = :both(whole, some_slot)
+  }
+
+  expect search(whole, linux_with(whole.tags()), 64) is :builds(on) and on.size == 8
+}
