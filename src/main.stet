@@ -11,7 +11,7 @@ import ./platform_table
 data Options {
   source: cli.File,
   platforms: cli.File,
-  drop: List<Text>,          // show what dropping this platform would strand; may be repeated
+  drop: List<Text>,          // show what dropping this platform would strand
   max_steps: Size = 10_000,  // give up on a file and platform after this many guesses
 }
 
