@@ -19,3 +19,20 @@
 4. Dropping a platform only strands a file if no platform that's left could compile it.
 5. A file's conditions are the ones that Go itself would apply, from its header and its name.
 6. The source folder is only read, and Go's parser can reach neither files nor the network.
+
+## Other rules
+- Go 1.26's rules for headers and filenames apply, whichever release a row names. A GOOS or GOARCH
+  that it doesn't know is refused in the table, since a typo there would make live files dead.
+- Only .go files are judged, including tests and those in vendor/.
+- A //go:build line overrides any +build lines. Two //go:build lines are malformed, and so is a
+  +build line with a bad term, though Go itself reads that term as `ignore`.
+- A file with a malformed constraint is undecided even if its name alone rules it out. So is one
+  that isn't valid Go up to the end of its imports, and a test that imports "C".
+- A file whose name begins with `.` or `_`, or whose package is `documentation`, is dead.
+- An example comes from the first platform in the table on which one is found. It favors leaving
+  tags off, but needn't be the smallest.
+- A link to a file is judged by its own name. If it isn't dead, the file that it leads to isn't
+  called dead or stranded, but undecided. Links that leave the source folder are undecided, and
+  links to folders aren't followed.
+- A file or a subfolder that can't be read is undecided, and the run goes on.
+- Paths begin with the source folder as it was given. Control characters in them print as U+FFFD.

@@ -1,0 +1,3 @@
+// +build !go1.8
+
+package shop
