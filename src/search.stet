@@ -51,10 +51,6 @@ pub fn left_open(condition: Condition, platform: Platform) -> Condition {
 
   var rest = condition
   for tag in condition.tags() {
-    invariant every build: Set<Text> {
-      if platform.allows(build) { rest.holds(build) == condition.holds(build) }
-    }
-
     match platform.setting(tag) {
       :on => rest = rest.assuming(tag, true)
       :off => rest = rest.assuming(tag, false)

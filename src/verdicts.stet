@@ -32,6 +32,7 @@ fn survey(condition: Condition, platforms: [Platform], max_steps: Size) -> Surve
 
   var doubts = List<Doubt>()
   for at, platform in platforms {
+    // Each platform so far was either ruled out or left a doubt.
     invariant if doubts.is_empty() { is_dead(condition, platforms[..at]) }
 
     match search.search(condition, platform, max_steps) {
