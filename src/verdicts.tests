@@ -130,6 +130,18 @@ test "Go agrees about each system's family" {
   }
 }
 
+const every_architecture = "386 amd64 amd64p32 arm armbe arm64 arm64be loong64 mips mipsle mips64 mips64le mips64p32 mips64p32le ppc ppc64 ppc64le riscv riscv64 s390 s390x sparc sparc64 wasm"
+
+test "Go agrees about each architecture" {
+  for goarch in every_architecture.words() {
+    for tag in every_architecture.words() {
+      expect_go_agrees("a_{tag}.go", "package p", "linux", goarch)
+    }
+
+    expect_go_agrees("a_plan9_{goarch}.go", "package p", "linux", goarch)
+  }
+}
+
 test "Go agrees about a test that uses cgo, and about package documentation" {
   expect_go_agrees("a_test.go", "package p\nimport \"C\"", "linux", "amd64")
   expect_go_agrees("a.go", "package documentation", "linux", "amd64")
