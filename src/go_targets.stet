@@ -36,5 +36,6 @@ pub fn release_number(tag: Str) -> u64? {
 pub fn is_toolchain_tag(tag: Str, architecture: Str) -> Bool {
   tag is "cgo" | "race" | "msan" | "asan" | "boringcrypto"
     or tag.starts_with("goexperiment.")
+    or tag.starts_with("fips140v")
     or tag.starts_with("{architecture}.")
 }

@@ -6,8 +6,22 @@ test "a target turns on its own tags and its family's" {
 }
 
 test "a tag that Go sets by itself isn't guessed" {
-  expect phone.setting(each("cgo", "race", "go1.18", "arm64.v8.1", "goexperiment.arenas"))
-    == :unstated
+  tag = each(
+    "cgo",
+    "race",
+    "msan",
+    "asan",
+    "boringcrypto",
+    "go1.18",
+    "arm64.v8.1",
+    "goexperiment.arenas",
+    "fips140v1.0",
+  )
+  expect phone.setting(tag) == :unstated
+}
+
+test "a tag that only looks like one of Go's is off" {
+  expect phone.setting(each("cgo2", "norace", "goexperiment", "arm64v8", "fips140")) == :off
 }
 
 test "a release turns on the earlier ones" {
