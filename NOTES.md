@@ -23,6 +23,8 @@
 ## Other rules
 - Go 1.26's rules for headers and filenames apply, whichever release a row names. A GOOS or GOARCH
   that it doesn't know is refused in the table, since a typo there would make live files dead.
+- `boringcrypto` is read as `goexperiment.boringcrypto`, as Go reads it, in constraints and in the
+  table. Examples and explanations use the longer name, which is the one that `-tags` needs.
 - Only .go files are judged, including tests and those in vendor/.
 - A //go:build line overrides any +build lines. Two //go:build lines are malformed, and so is a
   +build line with a bad term, though Go itself reads that term as `ignore`.

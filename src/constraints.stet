@@ -1,6 +1,7 @@
 // Turns a file's constraint lines into one condition, within caps on its size and depth.
 import ./condition { Condition }
 import ./go_syntax { GoSyntax }
+import ./go_targets
 
 // Real constraints have a few dozen nodes. Each tag and each operator is one, and a chain such as
 // a || b || c is one level deeper for each operator.
@@ -63,9 +64,20 @@ fn check_caps(tree: Condition) {
   if count > max_nodes { fail ConstraintError.too_large }
 }
 
+// Otherwise the search could set a tag one way under its old name, and another under its new one.
+fn with_current_names(tree: Condition) -> Condition {
+  match tree {
+    :constant(value) => :constant(value)
+    :tag(name) => :tag(go_targets.current_name(name))
+    :negated(inner) => :negated(with_current_names(inner))
+    :both(left, right) => :both(with_current_names(left), with_current_names(right))
+    :either(left, right) => :either(with_current_names(left), with_current_names(right))
+  }
+}
+
 fn parse_line(line: Str) -> Condition {
   match GoSyntax.parse_constraint(line, max_depth) {
-    :ok(tree) => tree else fail ConstraintError.too_deep
+    :ok(tree) => with_current_names(tree else fail ConstraintError.too_deep)
     :failed(error) => fail ConstraintError.malformed(error.message)
     :timed_out | :canceled | :malformed => fail ConstraintError.no_answer
   }

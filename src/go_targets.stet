@@ -39,3 +39,8 @@ pub fn is_toolchain_tag(tag: Str, architecture: Str) -> Bool {
     or tag.starts_with("fips140v")
     or tag.starts_with("{architecture}.")
 }
+
+// Go has two names for one tag, and only looks for the newer one among the tags that are on.
+pub fn current_name(tag: Str) -> Text {
+  if tag == "boringcrypto" { "goexperiment.boringcrypto" } else { tag }
+}

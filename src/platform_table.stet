@@ -49,9 +49,10 @@ fn is_tag(word: Str) -> Bool {
     and word.chars.all(char => unicode.is_letter(char) or char.is_digit() or char is '_' | '.')
 }
 
-fn Tags.add(edit self, tag: Str, setting: Setting) {
-  if not is_tag(tag) { fail Problem.bad_tag(tag) }
+fn Tags.add(edit self, word: Str, setting: Setting) {
+  if not is_tag(word) { fail Problem.bad_tag(word) }
 
+  tag = go_targets.current_name(word)
   release = go_targets.release_number(tag)
   is_compiler = tag is "gc" | "gccgo"
   if (release is not none or is_compiler) and setting != :on { fail Problem.implied_only(tag) }

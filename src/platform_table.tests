@@ -57,3 +57,9 @@ test "a doubtful table is refused" {
     :implied_only(_),
   )
 }
+
+test "boringcrypto is another name for goexperiment.boringcrypto" {
+  expect parse("a | js/wasm | | boringcrypto") == parse("a | js/wasm | | goexperiment.boringcrypto")
+  expect refusal("a | js/wasm | goexperiment.boringcrypto !boringcrypto |")
+    == "line 1: goexperiment.boringcrypto is listed in two ways"
+}

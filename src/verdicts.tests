@@ -146,3 +146,25 @@ test "Go agrees about a test that uses cgo, and about package documentation" {
   expect_go_agrees("a_test.go", "package p\nimport \"C\"", "linux", "amd64")
   expect_go_agrees("a.go", "package documentation", "linux", "amd64")
 }
+
+test "both names of boringcrypto are one tag" {
+  names = ["boringcrypto", "goexperiment.boringcrypto"]
+  table = platform_table.parse("only | linux/amd64 | | {names[each(0, 1)]}")
+  needed = names[each(0, 1)]
+  expect judge(constraints.parse(["//go:build {needed}"]), table, [], 9) is :live(example)
+    and GoBuild.compiles(
+      "a.go",
+      "//go:build {needed}\npackage p",
+      "linux",
+      "amd64",
+      example.switched_on,
+    )
+  expect judge(constraints.parse(["//go:build {names[0]} && !(a || {names[1]})"]), table, [], 9)
+    == :dead
+}
+
+test "a row that turns boringcrypto on overrides the * row, by either name" {
+  table =
+    platform_table.parse("* | | !boringcrypto |\nfips | linux/amd64 | goexperiment.boringcrypto |")
+  expect judge(constraints.parse(["//go:build boringcrypto"]), table, [], 9) is :live(_)
+}
