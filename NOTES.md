@@ -8,6 +8,8 @@
   often generators that are run by name, so the explanation warns of that.
 - **Does `import "C"` count as a condition?** The spec names only constraints and filename endings.
   Go leaves such a file out without cgo, so it counts, or an example might not build the file.
+- **Do links count that are outside the source folder, or in a folder that's skipped or can't be
+  read?** They aren't seen, so a file that's only compiled through one can be called dead.
 
 ## Rules that must always hold
 1. A file is never called dead while some supported platform, with some choice of its custom tags,
@@ -34,7 +36,8 @@
 - An example comes from the first platform in the table on which one is found. It favors leaving
   tags off, but needn't be the smallest.
 - A link to a file is judged by its own name. If it isn't dead, the file that it leads to isn't
-  called dead or stranded, but undecided. Links that leave the source folder are undecided, and
-  links to folders aren't followed.
+  called dead or stranded, but undecided. Links to folders aren't followed.
+- A link that can't be followed, as when it leaves the source folder, is undecided. It may come
+  back in, so no file with the name that the link ends in is called dead or stranded.
 - A file or a subfolder that can't be read is undecided, and the run goes on.
 - Paths begin with the source folder as it was given. Control characters in them print as U+FFFD.

@@ -1,6 +1,8 @@
 // Goes through a source folder, and reports on each Go file in it.
+import file_details
 import io
 import printf
+import system
 import ./explain
 import ./needs { Needs }
 import ./platforms { Platform }
@@ -12,8 +14,21 @@ pub type Status = live | dead | stranded | undecided | skipped
 
 pub type FileId = (Int, Int)  // a device and an inode
 
-// `name` is the path below the source folder.
-pub data Finding { name: Text, status: Status, explanation: Text, file: FileId? = none }
+pub data Finding {
+  name: Text,  // the path below the source folder
+  status: Status,
+  explanation: Text,
+  file: FileId? = none,
+  is_link: Bool = false,
+  lost_target: Text? = none,  // the last name in a link that can't be followed
+}
+
+fn Finding.is_deletable(self) -> Bool { @status is :dead | :stranded }
+
+fn Finding.spare(edit self, explanation: Str) {
+  @status = :undecided
+  @explanation = explanation
+}
 
 // Control characters are replaced, so that no name or comment can pose as another line.
 pub fn Finding.line(self, folder: Str) -> Text {
@@ -54,26 +69,64 @@ fn examine_source(name: Str, source: [u8], question: Question) -> Finding {
 
 // Go judges a symbolic link by the link's own name, and the contents that it leads to.
 fn examine_file(entry: io.WalkEntry, question: Question) -> Finding {
-  {
-    target = io.stat(entry.path) else return undecided(entry.name, "it leads to no file")
-    if target.kind != :file { return undecided(entry.name, "it isn't a regular file") }
-    Finding {
-      ..examine_source(entry.name, io.read(entry.path), question),
-      file: (target.device, target.inode),
+  is_link = entry.stat.kind == :link
+  found = io.stat(entry.path) catch e {
+    lost_target = if is_link { target_name(entry.path) } else { none }
+    return Finding { ..unreadable(entry.name, e), is_link, lost_target }
+  }
+
+  target = found else return Finding { ..undecided(entry.name, "it leads to no file"), is_link }
+  finding = if target.kind == :file {
+    examine_source(entry.name, io.read(entry.path), question) catch e { unreadable(entry.name, e) }
+  } else {
+    undecided(entry.name, "it isn't a regular file")
+  }
+
+  Finding { ..finding, is_link, file: (target.device, target.inode) }
+}
+
+fn unreadable(name: Str, error: io.Error) -> Finding {
+  undecided(name, "it can't be read: {error.reason}")
+}
+
+// Returns the last name in the path that a link holds, unless even that can't be read.
+fn target_name(link: Path) -> Text? {
+  target = file_details.link_target(link) catch _ { return none }
+  "{base_name(system.decode_file_name(target))}"
+}
+
+// A link that leaves the source folder can't be followed, but Go may follow it back in.
+fn spare_namesakes(edit findings: List<Finding>) {
+  var links = Map<Text, Text>()
+  for link in findings {
+    if link.lost_target is some(name) { links[name] = link.name }
+  }
+
+  for edit finding in findings {
+    if finding.is_deletable() and links.get(base_name(finding.name)) is some(link) {
+      finding.spare("the link {link} can't be followed, and may lead to this file")
     }
-  } catch e {
-    undecided(entry.name, "it can't be read: {e.reason}")
   }
 }
 
 // A file that's dead under its own name may be compiled through a link, which deleting it would
-// break. `links` has the names of the links that may be in use, by the file that each leads to.
-fn spare_if_linked(edit finding: Finding, links: Map<FileId, List<Text>>) {
-  if finding.status is not :dead | :stranded { return }
-  file = finding.file else return
-  names = links.get(file) else return
-  link = names.first_where(name => name != finding.name) else return
-  finding = undecided(finding.name, "the link {link} leads to the same file, and isn't dead")
+// break.
+fn spare_linked(edit findings: List<Finding>) {
+  var links = Map<FileId, List<Text>>()
+  for link in findings {
+    if link.is_link and link.status != :dead and link.file is some(file) {
+      links.get_or_insert(file, []).push(link.name)
+    }
+  }
+
+  for edit finding in findings {
+    if finding.is_deletable()
+        and finding.file is some(file)
+        and links.get(file) is some(names)
+        and names.first_where(name => name != finding.name) is some(link) {
+      finding.spare("the link {link} leads to the same file, and isn't dead")
+    }
+  }
 }
 
 // Returns the findings in order of name. Fails only if the folder itself can't be read.
@@ -85,7 +138,6 @@ pub fn audit(folder: Path, question: Question) -> List<Finding> {
     on_failure: (name, e) => findings.push(undecided(name, "the folder can't be read: {e.reason}")),
   )
 
-  var links = Map<FileId, List<Text>>()
   for entry in entries {
     if entry.stat.kind == :folder {
       if is_skipped_folder(entry.name) {
@@ -96,16 +148,12 @@ pub fn audit(folder: Path, question: Question) -> List<Finding> {
         })
       }
     } else if entry.name.ends_with(".go") {
-      finding = examine_file(entry, question)
-      if entry.stat.kind == :link and finding.status != :dead and finding.file is some(file) {
-        links.get_or_insert(file, []).push(entry.name)
-      }
-
-      findings.push(finding)
+      findings.push(examine_file(entry, question))
     }
   }
 
-  for edit finding in findings { spare_if_linked(edit finding, links) }
+  spare_namesakes(edit findings)  // This comes first, since a namesake may be a link itself.
+  spare_linked(edit findings)
   findings.sort_by(finding => finding.name[..])
   findings
 }

@@ -19,18 +19,20 @@ fn findings() -> List<Finding> {
   audit("src", Question { kept: copy all[..1], dropped: copy all[1..], max_steps: 100 })
 }
 
+fn lines() -> List<Text> { findings().map(finding => finding.line("src")) }
+
 test "what can't be read is undecided" {
   file_details.chmod("src/a_plan9.go", 0)
   file_details.chmod("src/sub", 0)
-  expect findings() == [
-    undecided("a_plan9.go", "it can't be read: access is denied"),
-    undecided("sub", "the folder can't be read: access is denied"),
+  expect lines() == [
+    "undecided\tsrc/a_plan9.go\tit can't be read: access is denied\n",
+    "undecided\tsrc/sub\tthe folder can't be read: access is denied\n",
   ]
 }
 
 test "a pipe isn't waited for" {
   file_details.make_pipe("src/a.go", 0o600)
-  expect findings()[0] == undecided("a.go", "it isn't a regular file")
+  expect lines()[0] == "undecided\tsrc/a.go\tit isn't a regular file\n"
 }
 
 test "folders that Go passes over aren't entered" {
@@ -63,4 +65,40 @@ test "a stranded link keeps its file from being dead today" {
   file_details.make_symlink("a_plan9.go", "src/x_windows.go")
   expect statuses()
     == ["a_plan9.go undecided", "sub/b_windows.go stranded", "x_windows.go stranded"]
+}
+
+test "an undecided link spares its file, whether that's dead or stranded" {
+  for path in ["src/a_plan9.go", "src/sub/b_windows.go"] {
+    Fs.files[path] = copy "//go:build cgo || windows\npackage p".bytes  // cgo is unstated.
+  }
+
+  expect statuses() == ["a_plan9.go dead", "sub/b_windows.go stranded"]
+  file_details.make_symlink("a_plan9.go", "src/x_linux.go")
+  file_details.make_symlink("sub/b_windows.go", "src/y_linux.go")
+  expect statuses() == [
+    "a_plan9.go undecided",
+    "sub/b_windows.go undecided",
+    "x_linux.go undecided",
+    "y_linux.go undecided",
+  ]
+}
+
+test "each link on the way to a file is spared too" {
+  file_details.make_symlink("a_plan9.go", "src/x_aix.go")
+  file_details.make_symlink("x_aix.go", "src/y.go")
+  expect statuses()
+    == ["a_plan9.go undecided", "sub/b_windows.go stranded", "x_aix.go undecided", "y.go live"]
+}
+
+test "a link that leaves the folder spares the files that it may come back to" {
+  file_details.make_symlink("../src/sub/b_windows.go", "src/x.go")
+  expect statuses() == ["a_plan9.go dead", "sub/b_windows.go undecided", "x.go undecided"]
+  expect findings()[1].explanation == "the link x.go can't be followed, and may lead to this file"
+}
+
+test "a link that leaves the folder may come back to another link" {
+  file_details.make_symlink("a_plan9.go", "src/x_aix.go")
+  file_details.make_symlink("../src/x_aix.go", "src/y.go")
+  expect statuses()
+    == ["a_plan9.go undecided", "sub/b_windows.go stranded", "x_aix.go undecided", "y.go undecided"]
 }
