@@ -1,4 +1,5 @@
 // What Go knows about operating systems, architectures and its own tags, as of Go 1.26.
+import ./go_rules
 
 // Go keeps retired and reserved names in these lists, since they still count in filenames.
 const systems: List<Text> = [
@@ -28,7 +29,21 @@ pub table family(system: Str) -> List<Text> {
 
 // Returns 21 for "go1.21". Other spellings, such as "go1.021" and "go1.21.3", are ordinary tags.
 pub fn release_number(tag: Str) -> u64? {
+  claim if result is some(number) { go_rules.is_release(tag, number) }
+  claim every number: u64 {
+    if go_rules.is_release(tag, number) { result == number }
+  }
+
   digits = try tag.strip_prefix("go1.")
+  proof one_decimal(digits)
+  prove every number: u64 {
+    if go_rules.is_release(tag, number) {
+      digits == decimal(number) and value_of_digits(digits, 10) == number
+    }
+  } by {
+    decimal_back(number)
+  }
+
   if digits.starts_with("0") { none } else { digits.to_u64() }
 }
 

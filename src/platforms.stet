@@ -1,4 +1,5 @@
 // A supported platform, and the builds that it allows.
+import ./go_rules
 import ./go_targets
 
 pub type Setting =
@@ -17,10 +18,32 @@ pub data Platform {
 
 // Whether the platform's GOOS and GOARCH alone turn this tag on.
 pub fn Platform.is_target_tag(self, tag: Str) -> Bool {
+  claim result == go_rules.is_always_on(tag, @system, @architecture)
+
   tag == @system or tag == @architecture or go_targets.family(@system).any(name => name == tag)
 }
 
 pub fn Platform.setting(self, tag: Text) -> Setting {
+  // A tag is only taken as off if the table says so, or Go would never turn it on by itself.
+  claim if result is :off and @listed.get(tag) != :off {
+    not go_rules.is_always_on(tag, @system, @architecture)
+      and (if go_targets.release_number(tag) is some(number) {
+        @release is some(release) and release < number
+      } else {
+        not go_rules.is_up_to_go(tag, @architecture)
+      })
+  }
+
+  // An example can only switch on a tag that the table lists as custom.
+  claim if result is :custom { @listed.get(tag) == :custom }
+
+  claim result
+    == if go_rules.is_always_on(tag, @system, @architecture) {
+      Setting.on
+    } else {
+      @listed.get(tag) else @unlisted_setting(tag)
+    }
+
   if @is_target_tag(tag) { return :on }
   if @listed.get(tag) is some(setting) { return setting }
   if go_targets.release_number(tag) is some(wanted) {
@@ -33,6 +56,18 @@ pub fn Platform.setting(self, tag: Text) -> Setting {
   }
 
   if go_targets.is_toolchain_tag(tag, @architecture) { :unstated } else { :off }
+}
+
+spec fn Platform.unlisted_setting(self, tag: Text) -> Setting {
+  if go_targets.release_number(tag) is some(number) {
+    return match @release {
+      none => :unstated
+      some(release) => if release >= number { :on } else { :off }
+    }
+  }
+
+  if tag == "gc" and @listed.get("gccgo") != :on { return :on }
+  if go_rules.is_up_to_go(tag, @architecture) { :unstated } else { :off }
 }
 
 // Whether a build with exactly these tags on could happen on the platform. Custom and unstated

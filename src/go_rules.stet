@@ -1,0 +1,32 @@
+// Which tags Go sets, for claims to use. This says it again, apart from the code in go_targets.stet
+// and in the words of `go help buildconstraint`, so that one slip can't change both.
+
+// Whether every build for this GOOS and GOARCH has the tag on.
+pub spec fn is_always_on(tag: Text, system: Text, architecture: Text) -> Bool {
+  tag == system
+    or tag == architecture
+    or (tag == "linux" and system == "android")
+    or (tag == "solaris" and system == "illumos")
+    or (tag == "darwin" and system == "ios")
+    or (tag == "unix" and is_unix(system))
+}
+
+spec fn is_unix(system: Text) -> Bool {
+  system is "aix" | "android" | "darwin" | "dragonfly" | "freebsd" | "hurd"
+    or system is "illumos" | "ios" | "linux" | "netbsd" | "openbsd" | "solaris"
+}
+
+// Whether one of Go's flags or variables may turn the tag on, with no -tags flag.
+pub spec fn is_up_to_go(tag: Text, architecture: Text) -> Bool {
+  tag == "cgo"  // CGO_ENABLED
+    or tag is "race" | "msan" | "asan"  // flags of the same names
+    or tag == "boringcrypto"            // GOEXPERIMENT
+    or tag.starts_with("goexperiment.")
+    or tag.starts_with("fips140v")          // GOFIPS140
+    or tag.starts_with(architecture + ".")  // GOAMD64, GOARM and the like
+}
+
+// Go 1.21 has the tags from go1.1 to go1.21.
+pub spec fn is_release(tag: Text, number: Int) -> Bool {
+  number >= 1 and tag == "go1." + signed_decimal(number)
+}
