@@ -26,7 +26,9 @@ pub spec fn is_up_to_go(tag: Text, architecture: Text) -> Bool {
     or tag.starts_with(architecture + ".")  // GOAMD64, GOARM and the like
 }
 
-// Go 1.21 has the tags from go1.1 to go1.21.
-pub spec fn is_release(tag: Text, number: Int) -> Bool {
-  number >= 1 and tag == "go1." + signed_decimal(number)
+// The N of a tag that's spelled just as Go writes go1.N.
+pub spec fn release(tag: [u8]) -> Int? {
+  if not tag.starts_with("go1.") { return none }
+  number = value_of_digits(tag[4..], 10)
+  if 1 <= number < 1 << 64 and tag[4..] == decimal(number) { number } else { none }
 }

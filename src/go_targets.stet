@@ -29,21 +29,10 @@ pub table family(system: Str) -> List<Text> {
 
 // Returns 21 for "go1.21". Other spellings, such as "go1.021" and "go1.21.3", are ordinary tags.
 pub fn release_number(tag: Str) -> u64? {
-  claim if result is some(number) { go_rules.is_release(tag, number) }
-  claim every number: u64 {
-    if go_rules.is_release(tag, number) { result == number }
-  }
+  claim result == go_rules.release(tag)
 
   digits = try tag.strip_prefix("go1.")
   proof one_decimal(digits)
-  prove every number: u64 {
-    if go_rules.is_release(tag, number) {
-      digits == decimal(number) and value_of_digits(digits, 10) == number
-    }
-  } by {
-    decimal_back(number)
-  }
-
   if digits.starts_with("0") { none } else { digits.to_u64() }
 }
 

@@ -6,6 +6,9 @@
 import unicode
 import ./go_targets
 import ./platforms { Platform, Setting }
+import ./table_rules {
+  cell, describe_all, is_name, is_other_compiler, rows, shared_row, words_reach, words_say,
+}
 
 pub type Problem =
   | wrong_columns
@@ -49,7 +52,40 @@ fn is_tag(word: Str) -> Bool {
     and word.chars.all(char => unicode.is_letter(char) or char.is_digit() or char is '_' | '.')
 }
 
+// Either no compiler is listed, or one is on and the other is off.
+spec fn Tags.has_one_compiler(self) -> Bool {
+  (@listed.get("gc"), @listed.get("gccgo")) is (none, none)
+    | (some(:on), some(:off))
+    | (some(:off), some(:on))
+}
+
 fn Tags.add(edit self, word: Str, setting: Setting) {
+  proved require @has_one_compiler()
+  claim if succeeds { @has_one_compiler() }
+  claim if succeeds {
+    every tag: Text {
+      every wanted: Setting {
+        (@listed.get(tag) == wanted)
+          == ((old @listed).get(tag) == wanted
+            or (wanted == setting and is_name(word, tag))
+            or (wanted is :off and is_other_compiler(word, tag)))
+      }
+    }
+  }
+
+  claim if succeeds and setting is not :on {
+    go_targets.release_number(word) is none and word is not "gc" | "gccgo"
+  }
+
+  claim if succeeds {
+    @release
+      == if go_targets.release_number(word) is some(number) {
+        some(max(number, old @release else 0))
+      } else {
+        old @release
+      }
+  }
+
   if not is_tag(word) { fail Problem.bad_tag(word) }
 
   tag = go_targets.current_name(word)
@@ -70,17 +106,53 @@ fn Tags.add(edit self, word: Str, setting: Setting) {
   }
 }
 
-fn parse_tags(implied: Str, custom: Str) -> Tags {
+// Whether these are just the tags that the words of the two columns give.
+spec fn Tags.is_from(self, implied: [[u8]], custom: [[u8]]) -> Bool {
+  (every tag: Text {
+    every setting: Setting {
+      (@listed.get(tag) == setting) == words_say(implied, custom, tag, setting)
+    }
+  })
+    and every number: u64 {
+      (@release is some(release) and release >= number) == words_reach(implied, number)
+    }
+}
+
+fn parse_tags(implied: [Str], custom: [Str]) -> Tags {
+  claim if succeeds { result.is_from(implied, custom) }
+
   var tags = Tags {}
-  for word in implied.words() {
+  for at, word in implied {
+    invariant tags.has_one_compiler() and tags.is_from(implied[..at], [])
+
     if word.strip_prefix("!") is some(tag) { tags.add(tag, :off) } else { tags.add(word, :on) }
   }
 
-  for word in custom.words() { tags.add(word, :custom) }
+  for at, word in custom {
+    invariant tags.has_one_compiler() and tags.is_from(implied, custom[..at])
+
+    tags.add(word, :custom)
+  }
+
   tags
 }
 
 fn parse_platform(name: Str, target: Str, own: Tags, shared: Tags) -> Platform {
+  claim if succeeds {
+    result.name == name and target == result.system + "/" + result.architecture
+  }
+
+  claim if succeeds { result.release == (own.release else shared.release) }
+  claim if succeeds {
+    every tag, setting in result.listed { result.setting(tag) == setting }
+  }
+
+  claim if succeeds {
+    every tag: Text {
+      result.listed.get(tag) == (own.listed.get(tag) else shared.listed.get(tag))
+    }
+  }
+
   if name.words().count() != 1 or name.has(',') { fail Problem.bad_name(name) }
 
   (system, some(architecture)) = target.cut('/') else fail Problem.bad_target(target)
@@ -89,7 +161,19 @@ fn parse_platform(name: Str, target: Str, own: Tags, shared: Tags) -> Platform {
   }
 
   var listed = shared.listed
-  for tag, setting in own.listed { listed[tag] = setting }
+  for tag, setting in own.listed {
+    invariant every other: Text {
+      listed.get(other)
+        == if own.listed.has(other) and not _rest.has(other) {
+          own.listed.get(other)
+        } else {
+          shared.listed.get(other)
+        }
+    }
+
+    listed[tag] = setting
+  }
+
   platform = Platform {
     name,
     system,
@@ -105,13 +189,31 @@ fn parse_platform(name: Str, target: Str, own: Tags, shared: Tags) -> Platform {
   platform
 }
 
-type Reader { shared: Tags? = none, platforms: List<Platform> = [] }
+spec fn Tags.is_from_row(self, row: [u8]) -> Bool {
+  @is_from(cell(row, 2).word_list(), cell(row, 3).word_list())
+}
+
+type Reader {
+  shared: Tags? = none,
+  platforms: List<Platform> = [],
+  rows: ProofOnly<List<List<u8>>> = proof_only([]),
+}
+
+spec fn Reader.has_read_rows(self) -> Bool {
+  (@shared is none) == shared_row(@rows).is_empty()
+    and (@shared else Tags {}).is_from_row(shared_row(@rows))
+    and describe_all(@rows, @platforms)
+}
 
 fn Reader.add_row(edit self, row: Str) {
-  [name, target, implied, custom] =
-    row.split('|').map(cell => cell.trim()) else fail Problem.wrong_columns
+  claim if succeeds { @rows == old @rows + [row.bytes] }
+  claim if succeeds and (old self).has_read_rows() { @has_read_rows() }
 
-  tags = parse_tags(implied, custom)
+  @rows = proof_only(@rows + [row.bytes])
+  [name, target, implied, custom] =
+    row.split('|').map(part => part.trim()) else fail Problem.wrong_columns
+
+  tags = parse_tags(implied.words().list(), custom.words().list())
   if name == "*" {
     is_first = @shared is none and @platforms.is_empty()
     if not is_first or not target.is_empty() { fail Problem.misplaced_shared_row }
@@ -127,8 +229,16 @@ pub fn parse(text: Str) -> List<Platform> {
   // With no platforms, every file would be dead.
   claim if succeeds { result.size > 0 }
 
+  // No row is lost or misread.
+  claim if succeeds {
+    describe_all(rows(text.trim_prefix("\u{feff}").lines()), result)
+  }
+
   var reader = Reader {}
-  for index, line in text.trim_prefix("\u{feff}").lines() {
+  lines = text.trim_prefix("\u{feff}").lines()
+  for index, line in lines {
+    invariant reader.rows == rows(lines[..index]) and reader.has_read_rows()
+
     (row, _comment) = line.cut('#')
     if row.is_blank() { continue }
     reader.add_row(row) catch problem { fail TableError.bad_row(index + 1, problem) }

@@ -27,7 +27,7 @@ pub fn Platform.setting(self, tag: Text) -> Setting {
   // A tag is only taken as off if the table says so, or Go would never turn it on by itself.
   claim if result is :off and @listed.get(tag) != :off {
     not go_rules.is_always_on(tag, @system, @architecture)
-      and (if go_targets.release_number(tag) is some(number) {
+      and (if go_rules.release(tag) is some(number) {
         @release is some(release) and release < number
       } else {
         not go_rules.is_up_to_go(tag, @architecture)
@@ -59,7 +59,7 @@ pub fn Platform.setting(self, tag: Text) -> Setting {
 }
 
 spec fn Platform.unlisted_setting(self, tag: Text) -> Setting {
-  if go_targets.release_number(tag) is some(number) {
+  if go_rules.release(tag) is some(number) {
     return match @release {
       none => :unstated
       some(release) => if release >= number { :on } else { :off }
