@@ -6,6 +6,7 @@ import io
 import system
 import ./audit { Finding, Question, Status }
 import ./platform_table
+import ./platforms { Platform }
 
 // Finds Go files that none of your supported platforms would compile.
 data Options {
@@ -21,23 +22,61 @@ Options is cli.Cli {
 
 type BadInput { message: Text }
 
-fn read_question(options: Options) -> Question {
-  text = io.read_text(options.platforms.path()) catch e { fail BadInput { message: e.unquoted() } }
-  all = platform_table.parse(text) catch e {
-    fail BadInput { message: "{options.platforms.text()}: {e.message()}" }
+fn split(all: [Platform], drop: [Text], max_steps: Size) -> Question {
+  // Every platform is searched, and is only dropped if it was named.
+  claim if succeeds {
+    every platform in all {
+      side = if drop.has(platform.name) { result.dropped } else { result.kept }
+      side.any(other => identical(other, platform))
+    }
   }
 
-  for name in options.drop {
+  // No example can come from outside the table, and a live one can't come from a dropped platform.
+  claim if succeeds {
+    every platform in result.kept {
+      all.any(other => identical(other, platform)) and not drop.has(platform.name)
+    }
+  }
+
+  claim if succeeds {
+    every platform in result.dropped {
+      all.any(other => identical(other, platform)) and drop.has(platform.name)
+    }
+  }
+
+  // A misspelled name is refused, and nothing else is.
+  claim succeeds == every name in drop { all.any(platform => platform.name == name) }
+
+  for name in drop {
     if not all.any(platform => platform.name == name) {
       fail BadInput { message: "there's no platform named {name} to drop" }
     }
   }
 
   Question {
-    kept: all.filter(platform => not options.drop.has(platform.name)),
-    dropped: all.filter(platform => options.drop.has(platform.name)),
-    max_steps: options.max_steps,
+    kept: all.filter(platform => not drop.has(platform.name)),
+    dropped: all.filter(platform => drop.has(platform.name)),
+    max_steps,
   }
+}
+
+fn read_question(options: Options) -> Question {
+  // The question is about the whole table that's in the file, and the drops that were asked for.
+  claim if succeeds {
+    any io.read_text(path, _) returned text {
+      path == options.platforms.path()
+        and platform_table.parse(text) returns all
+        and split(all, options.drop, options.max_steps) returns question
+        and identical(result, question)
+    }
+  }
+
+  text = io.read_text(options.platforms.path()) catch e { fail BadInput { message: e.unquoted() } }
+  all = platform_table.parse(text) catch e {
+    fail BadInput { message: "{options.platforms.text()}: {e.message()}" }
+  }
+
+  split(all, options.drop, options.max_steps)
 }
 
 fn summary(findings: [Finding], has_drop: Bool) -> Text {
