@@ -3,14 +3,26 @@ import file_details
 import io
 import printf
 import system
+import ./condition { Condition }
 import ./explain
 import ./needs { Needs }
 import ./platforms { Platform }
-import ./verdicts
+import ./verdicts { Example, is_dead }
 
 pub data Question { kept: List<Platform>, dropped: List<Platform>, max_steps: Size }
 
 pub type Status = live | dead | stranded | undecided | skipped
+
+// The words that README.md gives, which people delete files on.
+spec fn Status.word(self) -> [u8] {
+  match self {
+    :live => "live"
+    :dead => "dead"
+    :stranded => "stranded"
+    :undecided => "undecided"
+    :skipped => "skipped"
+  }
+}
 
 pub type FileId = (Int, Int)  // a device and an inode
 
@@ -32,6 +44,17 @@ fn Finding.spare(edit self, explanation: Str) {
 
 // Control characters are replaced, so that no name or comment can pose as another line.
 pub fn Finding.line(self, folder: Str) -> Text {
+  // The line has the status, the file's own path and the explanation, in three cells.
+  spec full_path = if folder.ends_with("/") { folder + @name } else { folder + "/" + @name }
+  claim result
+    == @status.word()
+      + "\t"
+      + printf.replace_control_chars(full_path)
+      + "\t"
+      + printf.replace_control_chars(@explanation)
+      + "\n"
+  claim result.bytes.count_of('\n') == 1 and result.bytes.count_of('\t') == 2
+
   path = if folder.ends_with("/") { folder + @name } else { "{folder}/{@name}" }
   [@status.name, path[..], @explanation[..]]
       .map(cell => printf.replace_control_chars(cell))
@@ -39,7 +62,11 @@ pub fn Finding.line(self, folder: Str) -> Text {
     + "\n"
 }
 
-fn base_name(name: Str) -> Str { name.cut_last('/').1 else name }
+fn base_name(name: Str) -> Str {
+  claim not result.has('/') and (name == result or name.ends_with("/" + result))
+
+  name.cut_last('/').1 else name
+}
 
 // Go's ./... passes over these. What's in them is often data, so its constraints prove nothing.
 fn is_skipped_folder(name: Str) -> Bool {
@@ -50,8 +77,35 @@ fn undecided(name: Str, explanation: Str) -> Finding {
   Finding { name, status: :undecided, explanation }
 }
 
-fn examine_source(name: Str, source: [u8], question: Question) -> Finding {
-  file = Needs.of(base_name(name), source) catch e { return undecided(name, e.message()) }
+// Whether a finding is true of a file that has this condition.
+spec fn Finding.is_true_of(self, condition: Condition, question: Question) -> Bool {
+  match @status {
+    :dead => is_dead(condition, question.kept) and is_dead(condition, question.dropped)
+    :stranded => is_dead(condition, question.kept)
+    :live => any example: Example {
+      example.is_valid(condition, question.kept) and @explanation == explain.example_text(example)
+    }
+    :undecided => true
+    :skipped => false
+  }
+}
+
+fn advise(name: Str, file: Needs, question: Question) -> Finding {
+  claim result.name == name and result.is_true_of(file.condition(), question)
+
+  // No verdict is passed off as another, or as undecided.
+  claim match verdicts.judge(
+    file.condition(),
+    question.kept,
+    question.dropped,
+    question.max_steps,
+  ) {
+    :live(_) => result.status is :live
+    :dead => result.status is :dead
+    :stranded(_) => result.status is :stranded
+    :undecided(_) => result.status is :undecided
+  }
+
   verdict = verdicts.judge(file.condition(), question.kept, question.dropped, question.max_steps)
   status: Status = match verdict {
     :live(_) => :live
@@ -67,8 +121,23 @@ fn examine_source(name: Str, source: [u8], question: Question) -> Finding {
   }
 }
 
+fn examine_source(name: Str, source: [u8], question: Question) -> Finding {
+  file = Needs.of(base_name(name), source) catch e { return undecided(name, e.message()) }
+  advise(name, file, question)
+}
+
 // Go judges a symbolic link by the link's own name, and the contents that it leads to.
 fn examine_file(entry: io.WalkEntry, question: Question) -> Finding {
+  claim result.name == entry.name
+
+  // A file is undecided unless it was read and its condition was found. Then the advice is true.
+  claim result.status is :undecided
+    or any Needs.of(name, source) returned file {
+      name == base_name(entry.name)
+        and (any io.read(path, _) returned contents { path == entry.path and contents == source })
+        and result.is_true_of(file.condition(), question)
+    }
+
   is_link = entry.stat.kind == :link
   found = io.stat(entry.path) catch e {
     lost_target = if is_link { target_name(entry.path) } else { none }
@@ -95,8 +164,21 @@ fn target_name(link: Path) -> Text? {
   "{base_name(system.decode_file_name(target))}"
 }
 
+// Whether the findings are as they were, except that some dead or stranded ones are now undecided.
+spec fn only_spares(was: [Finding], now: [Finding]) -> Bool {
+  now.size == was.size and every at in 0..now.size { now[at].is_same_or_spared(was[at]) }
+}
+
+spec fn Finding.is_same_or_spared(self, was: Finding) -> Bool {
+  self == was
+    or (was.status is :dead | :stranded
+      and self == Finding { ..was, status: :undecided, explanation: @explanation })
+}
+
 // A link that leaves the source folder can't be followed, but Go may follow it back in.
 fn spare_namesakes(edit findings: List<Finding>) {
+  claim only_spares(old findings, findings)
+
   var links = Map<Text, Text>()
   for link in findings {
     if link.lost_target is some(name) { links[name] = link.name }
@@ -112,6 +194,8 @@ fn spare_namesakes(edit findings: List<Finding>) {
 // A file that's dead under its own name may be compiled through a link, which deleting it would
 // break.
 fn spare_linked(edit findings: List<Finding>) {
+  claim only_spares(old findings, findings)
+
   var links = Map<FileId, List<Text>>()
   for link in findings {
     if link.is_link and link.status != :dead and link.file is some(file) {
@@ -129,16 +213,33 @@ fn spare_linked(edit findings: List<Finding>) {
   }
 }
 
+spec fn is_examined(finding: Finding) -> Bool {
+  finding.status is :undecided | :skipped
+    or any examine_file(_, _) returned examined { examined == finding }
+}
+
 // Returns the findings in order of name. Fails only if the folder itself can't be read.
 pub fn audit(folder: Path, question: Question) -> List<Finding> {
+  // All advice comes unchanged from examining that file in this folder, with this question.
+  claim if succeeds {
+    every finding in result { is_examined(finding) }
+  }
+
+  claim before examine_file(entry, asked) {
+    identical(asked, question)
+      and any io.walk(top, _, _) returned entries { top == folder and entries.has(entry) }
+  }
+
   var findings = List<Finding>()
-  entries = io.walk(
-    folder,
-    enter: name => not is_skipped_folder(name),
-    on_failure: (name, e) => findings.push(undecided(name, "the folder can't be read: {e.reason}")),
-  )
+  entries = io.walk(folder, enter: name => not is_skipped_folder(name), on_failure: (name, e) => {
+    invariant every finding in findings { finding.status is :undecided }
+
+    findings.push(undecided(name, "the folder can't be read: {e.reason}"))
+  })
 
   for entry in entries {
+    invariant every finding in findings { is_examined(finding) }
+
     if entry.stat.kind == :folder {
       if is_skipped_folder(entry.name) {
         findings.push(Finding {

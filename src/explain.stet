@@ -6,6 +6,8 @@ import ./search
 import ./verdicts { Doubt, Example, Verdict }
 
 pub fn verdict(verdict: Verdict, needs: Needs, kept: [Platform], dropped: [Platform]) -> Text {
+  claim if verdict is :live(example) { result == example_text(example) }
+
   all_kept = if dropped.is_empty() { "every platform" } else { "every platform that's left" }
   match verdict {
     :live(example) => example_text(example)
@@ -18,7 +20,7 @@ pub fn verdict(verdict: Verdict, needs: Needs, kept: [Platform], dropped: [Platf
   }
 }
 
-fn example_text(example: Example) -> Text {
+pub fn example_text(example: Example) -> Text {
   platform = example.platform
   tags = if example.switched_on.is_empty() {
     "no custom tags"

@@ -8,6 +8,9 @@ import ./audit { Finding, Question, Status }
 import ./platform_table
 import ./platforms { Platform }
 
+// Only the findings and --help go to standard output.
+claim never uses Stdout except [print_findings, cli.read, cli.report]
+
 // Finds Go files that none of your supported platforms would compile.
 data Options {
   source: cli.File,
@@ -90,16 +93,41 @@ fn report_error(exit_code: u8, message: Str) -> u8 {
   io.report(exit_code, "unbuilt: {system.unquoted_line(message)}")
 }
 
+fn print_findings(findings: [Finding], folder: Str) {
+  claim if succeeds {
+    io.printed() == findings.flat_map(finding => finding.line(folder).bytes)
+  }
+
+  io.with_stdout(print => {
+    for finding in findings { print(finding.line(folder)) }
+  })
+}
+
 fn main() -> u8 {
+  // Apart from --help, it only exits with 0 or 1 if the findings were printed, once and in full.
+  claim if result <= 1 { print_findings returned _ or cli.read<Options> failed _ }
+  claim print_findings.calls.size <= 1
+
+  // What's printed is the audit of the folder, the table and the drops on the command line.
+  claim before print_findings(printed, shown) {
+    any cli.read<Options>(_, _, _, _, _) returned options {
+      shown == options.source.text() and any audit.audit(folder, question) returned findings {
+        folder == options.source.path()
+          and findings == printed
+          and any read_question(given) returned asked {
+            identical(given, options) and identical(asked, question)
+          }
+      }
+    }
+  }
+
   options = cli.read<Options>("unbuilt") catch e { return cli.report(e) }
   question = read_question(options) catch e { return report_error(2, e.message) }
   findings = audit.audit(options.source.path(), question) catch e {
     return report_error(2, e.unquoted())
   }
 
-  io.with_stdout(print => {
-    for finding in findings { print(finding.line(options.source.text())) }
-  }) catch e {
+  print_findings(findings, options.source.text()) catch e {
     return report_error(3, "the output is incomplete: {e.unquoted()}")
   }
 

@@ -14,11 +14,11 @@ pub type Verdict =
   | stranded(Example?)  // It's dead once the platforms are dropped, and wasn't known to be before.
   | undecided(List<Doubt>)
 
-spec fn is_dead(condition: Condition, platforms: [Platform]) -> Bool {
+pub spec fn is_dead(condition: Condition, platforms: [Platform]) -> Bool {
   every platform in platforms { never_builds(condition, platform) }
 }
 
-spec fn Example.is_valid(self, condition: Condition, platforms: [Platform]) -> Bool {
+pub spec fn Example.is_valid(self, condition: Condition, platforms: [Platform]) -> Bool {
   platforms.any(platform => identical(platform, @platform))
     and is_example(condition, @platform, @switched_on)
 }
