@@ -128,7 +128,18 @@ fn examine_source(name: Str, source: [u8], question: Question) -> Finding {
 
 // Go judges a symbolic link by the link's own name, and the contents that it leads to.
 fn examine_file(entry: io.WalkEntry, question: Question) -> Finding {
-  claim result.name == entry.name
+  claim result.name == entry.name and result.is_link == (entry.stat.kind is :link)
+
+  // Whatever its status, a finding says which file it is, if that could be found.
+  claim io.stat(entry.path) called
+  claim every io.stat(_) returned found {
+    result.file == found.map(target => (target.device, target.inode))
+  }
+
+  // A link that can't be followed says which name it ends in.
+  claim not result.is_link
+    or io.stat never failed
+    or any target_name(link) returned name { link == entry.path and result.lost_target == name }
 
   // A file is undecided unless it was read and its condition was found. Then the advice is true.
   claim result.status is :undecided
@@ -178,32 +189,71 @@ spec fn Finding.is_same_or_spared(self, was: Finding) -> Bool {
 // A link that leaves the source folder can't be followed, but Go may follow it back in.
 fn spare_namesakes(edit findings: List<Finding>) {
   claim only_spares(old findings, findings)
+  claim every link in old findings {
+    every finding in findings {
+      if link.lost_target == base_name(finding.name) { not finding.is_deletable() }
+    }
+  }
 
   var links = Map<Text, Text>()
-  for link in findings {
+  for at, link in findings {
+    invariant every seen in findings[..at] {
+      if seen.lost_target is some(name) { links.has(name) }
+    }
+
     if link.lost_target is some(name) { links[name] = link.name }
   }
 
-  for edit finding in findings {
+  for at, edit finding in findings {
+    invariant every done in findings[..at] {
+      not (done.is_deletable() and links.has(base_name(done.name)))
+    }
+
     if finding.is_deletable() and links.get(base_name(finding.name)) is some(link) {
       finding.spare("the link {link} can't be followed, and may lead to this file")
     }
   }
 }
 
+// Whether this is a link that Go may compile, which deleting the other would break.
+spec fn Finding.needs(self, other: Finding) -> Bool {
+  @is_link
+    and @status is not :dead
+    and @name != other.name
+    and @file is not none
+    and @file == other.file
+}
+
 // A file that's dead under its own name may be compiled through a link, which deleting it would
 // break.
 fn spare_linked(edit findings: List<Finding>) {
   claim only_spares(old findings, findings)
+  claim every link in old findings {
+    every finding in findings {
+      if link.needs(finding) { finding.status is not :dead | :stranded }
+    }
+  }
 
   var links = Map<FileId, List<Text>>()
-  for link in findings {
+  for at, link in findings {
+    invariant every seen in findings[..at] {
+      if seen.is_link and seen.status is not :dead and seen.file is some(file) {
+        links.get(file) is some(names) and names.has(seen.name)
+      }
+    }
+
     if link.is_link and link.status != :dead and link.file is some(file) {
       links.get_or_insert(file, []).push(link.name)
     }
   }
 
-  for edit finding in findings {
+  for at, edit finding in findings {
+    invariant every done in findings[..at] {
+      every link in old findings {
+        if link.needs(done) { not done.is_deletable() }
+      }
+    }
+
     if finding.is_deletable()
         and finding.file is some(file)
         and links.get(file) is some(names)
@@ -225,6 +275,34 @@ pub fn audit(folder: Path, question: Question) -> List<Finding> {
     every finding in result { is_examined(finding) }
   }
 
+  // Every Go file in the listing is examined and reported.
+  claim if succeeds {
+    any io.walk(_, _, _) returned entries {
+      every entry in entries {
+        if entry.stat.kind is not :folder and entry.name.ends_with(".go") {
+          examine_file(entry, _) returned _
+        }
+      }
+    }
+  }
+
+  claim if succeeds {
+    every examine_file(_, _) returned examined {
+      result.any(finding => finding.is_same_or_spared(examined))
+    }
+  }
+
+  // Deleting the dead and stranded files breaks no link that Go may compile.
+  claim if succeeds {
+    every examine_file(_, _) returned link {
+      every finding in result {
+        if link.needs(finding) or link.lost_target == base_name(finding.name) {
+          finding.status is not :dead | :stranded
+        }
+      }
+    }
+  }
+
   claim before examine_file(entry, asked) {
     identical(asked, question)
       and any io.walk(top, _, _) returned entries { top == folder and entries.has(entry) }
@@ -237,7 +315,14 @@ pub fn audit(folder: Path, question: Question) -> List<Finding> {
     findings.push(undecided(name, "the folder can't be read: {e.reason}"))
   })
 
-  for entry in entries {
+  for at, entry in entries {
+    invariant every examine_file(_, _) returned examined { findings.has(examined) }
+    invariant every done in entries[..at] {
+      if done.stat.kind is not :folder and done.name.ends_with(".go") {
+        examine_file(done, _) returned _
+      }
+    }
+
     invariant every finding in findings { is_examined(finding) }
 
     if entry.stat.kind == :folder {
