@@ -4,7 +4,8 @@
 import cli
 import io
 import system
-import ./audit { Finding, Question, Status }
+import ./audit { Question }
+import ./findings { Finding, Status }
 import ./platform_table
 import ./platforms { Platform }
 

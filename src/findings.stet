@@ -1,0 +1,74 @@
+// What the report says about a file or a folder.
+import printf
+
+pub type Status = live | dead | stranded | undecided | skipped
+
+// The words that README.md gives, which people delete files on.
+spec fn Status.word(self) -> [u8] {
+  match self {
+    :live => "live"
+    :dead => "dead"
+    :stranded => "stranded"
+    :undecided => "undecided"
+    :skipped => "skipped"
+  }
+}
+
+pub type FileId = (Int, Int)  // a device and an inode
+
+pub data Finding {
+  name: Text,  // the path below the source folder
+  status: Status,
+  explanation: Text,
+  file: FileId? = none,
+  is_link: Bool = false,
+  lost_target: Text? = none,  // the last name in a link that can't be followed
+}
+
+pub fn Finding.is_deletable(self) -> Bool { @status is :dead | :stranded }
+
+pub fn Finding.spare(edit self, explanation: Str) {
+  @status = :undecided
+  @explanation = explanation
+}
+
+pub spec fn Finding.is_same_or_spared(self, was: Finding) -> Bool {
+  self == was
+    or (was.status is :dead | :stranded
+      and self == Finding { ..was, status: :undecided, explanation: @explanation })
+}
+
+// Whether this is a link that Go may compile, which deleting the other would break.
+pub spec fn Finding.needs(self, other: Finding) -> Bool {
+  @is_link
+    and @status is not :dead
+    and @name != other.name
+    and @file is not none
+    and @file == other.file
+}
+
+// Control characters are replaced, so that no name or comment can pose as another line.
+pub fn Finding.line(self, folder: Str) -> Text {
+  // The line has the status, the file's own path and the explanation, in three cells.
+  spec full_path = if folder.ends_with("/") { folder + @name } else { folder + "/" + @name }
+  claim result
+    == @status.word()
+      + "\t"
+      + printf.replace_control_chars(full_path)
+      + "\t"
+      + printf.replace_control_chars(@explanation)
+      + "\n"
+  claim result.bytes.count_of('\n') == 1 and result.bytes.count_of('\t') == 2
+
+  path = if folder.ends_with("/") { folder + @name } else { "{folder}/{@name}" }
+  [@status.name, path[..], @explanation[..]]
+      .map(cell => printf.replace_control_chars(cell))
+      .join("\t")
+    + "\n"
+}
+
+pub fn base_name(name: Str) -> Str {
+  claim not result.has('/') and (name == result or name.ends_with("/" + result))
+
+  name.cut_last('/').1 else name
+}

@@ -1,0 +1,75 @@
+// Withdraws the advice to delete a file, if Go may compile it through a symbolic link.
+import ./findings { FileId, Finding, base_name }
+
+// Whether the findings are as they were, except that some dead or stranded ones are now undecided.
+spec fn only_spares(was: [Finding], now: [Finding]) -> Bool {
+  now.size == was.size and every at in 0..now.size { now[at].is_same_or_spared(was[at]) }
+}
+
+// A link that leaves the source folder can't be followed, but Go may follow it back in.
+pub fn spare_namesakes(edit findings: List<Finding>) {
+  claim only_spares(old findings, findings)
+  claim every link in old findings {
+    every finding in findings {
+      if link.lost_target == base_name(finding.name) { not finding.is_deletable() }
+    }
+  }
+
+  var links = Map<Text, Text>()
+  for at, link in findings {
+    invariant every seen in findings[..at] {
+      if seen.lost_target is some(name) { links.has(name) }
+    }
+
+    if link.lost_target is some(name) { links[name] = link.name }
+  }
+
+  for at, edit finding in findings {
+    invariant every done in findings[..at] {
+      not (done.is_deletable() and links.has(base_name(done.name)))
+    }
+
+    if finding.is_deletable() and links.get(base_name(finding.name)) is some(link) {
+      finding.spare("the link {link} can't be followed, and may lead to this file")
+    }
+  }
+}
+
+// A file that's dead under its own name may be compiled through a link, which deleting it would
+// break.
+pub fn spare_linked(edit findings: List<Finding>) {
+  claim only_spares(old findings, findings)
+  claim every link in old findings {
+    every finding in findings {
+      if link.needs(finding) { finding.status is not :dead | :stranded }
+    }
+  }
+
+  var links = Map<FileId, List<Text>>()
+  for at, link in findings {
+    invariant every seen in findings[..at] {
+      if seen.is_link and seen.status is not :dead and seen.file is some(file) {
+        links.get(file) is some(names) and names.has(seen.name)
+      }
+    }
+
+    if link.is_link and link.status != :dead and link.file is some(file) {
+      links.get_or_insert(file, []).push(link.name)
+    }
+  }
+
+  for at, edit finding in findings {
+    invariant every done in findings[..at] {
+      every link in old findings {
+        if link.needs(done) { not done.is_deletable() }
+      }
+    }
+
+    if finding.is_deletable()
+        and finding.file is some(file)
+        and links.get(file) is some(names)
+        and names.first_where(name => name != finding.name) is some(link) {
+      finding.spare("the link {link} leads to the same file, and isn't dead")
+    }
+  }
+}
