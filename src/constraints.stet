@@ -66,6 +66,13 @@ fn check_caps(tree: Condition) {
 
 // Otherwise the search could set a tag one way under its old name, and another under its new one.
 fn with_current_names(tree: Condition) -> Condition {
+  claim not result.mentions("boringcrypto")
+  claim every build: Set<Text> {
+    if build.has("boringcrypto") == build.has("goexperiment.boringcrypto") {
+      result.holds(build) == tree.holds(build)
+    }
+  }
+
   match tree {
     :constant(value) => :constant(value)
     :tag(name) => :tag(go_targets.current_name(name))
@@ -76,6 +83,13 @@ fn with_current_names(tree: Condition) -> Condition {
 }
 
 fn parse_line(line: Str) -> Condition {
+  // There's no condition unless Go's parser gave a tree for this line.
+  claim if succeeds {
+    any GoSyntax.parse_constraint(asked, _) returned answer {
+      asked == line and answer is :ok(some(tree)) and result == with_current_names(tree)
+    }
+  }
+
   match GoSyntax.parse_constraint(line, max_depth) {
     :ok(tree) => with_current_names(tree else fail ConstraintError.too_deep)
     :failed(error) => fail ConstraintError.malformed(error.message)
@@ -87,8 +101,25 @@ fn parse_line(line: Str) -> Condition {
 pub fn parse(lines: [Text]) -> Condition {
   claim if succeeds { nodes(result) <= 2000 and depth(result) <= 200 }
 
+  // No line is passed over, even if it's malformed, and nothing else is required.
+  claim if succeeds {
+    every line in lines { parse_line(line) returned _ }
+  }
+
+  claim before parse_line(line) { lines.has(line) }
+  claim if succeeds {
+    every build: Set<Text> {
+      result.holds(build) == every parse_line(_) returned tree { tree.holds(build) }
+    }
+  }
+
   var whole = Condition.constant(true)
-  for line in lines {
+  for at, line in lines {
+    invariant every done in lines[..at] { parse_line(done) returned _ }
+    invariant every build: Set<Text> {
+      whole.holds(build) == every parse_line(_) returned tree { tree.holds(build) }
+    }
+
     whole = condition.both(whole, parse_line(line))
     check_caps(whole)
   }

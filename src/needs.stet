@@ -9,6 +9,15 @@ pub data Needs { from_name: Condition, from_header: Condition, from_code: Condit
 
 // `name` has no folders in it.
 pub fn Needs.of(name: Str, source: [u8]) -> Needs {
+  // A file whose constraint is refused has no needs, whatever its name says.
+  claim if succeeds {
+    any header.constraint_lines(read) returned lines {
+      read == source and any constraints.parse(given) returned whole {
+        given == lines and whole == result.from_header
+      }
+    }
+  }
+
   // This comes first, since the header is only well defined if it's valid Go.
   preamble = match GoSyntax.parse_preamble(source) {
     :ok(parsed) => parsed
