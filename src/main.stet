@@ -9,6 +9,10 @@ import ./findings { Finding, Status }
 import ./platform_table
 import ./platforms { Platform }
 
+// It changes no file, and runs no other program that could.
+claim never uses files except [files.read]
+claim never uses programs
+
 // Only the findings and --help go to standard output.
 claim never uses Stdout except [print_findings, cli.read, cli.report]
 
