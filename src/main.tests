@@ -1,5 +1,6 @@
 // These tests run the real main, and the real Go parser, on a simulated machine.
 import server/scenarios { CommandResult, main_host, run_command, write_file }
+import ./reference/go_build { GoBuild }
 
 const table_text = """
   *       |               | go1.26 !cgo |
@@ -90,5 +91,125 @@ test "bad input gives no advice" with scenarios {
     expect run_command("nothing table") == refusal("nothing: no such file or folder")
     expect run_command("src table --drop mac") == refusal("there's no platform named mac to drop")
     expect run_command("src table --max-steps=-1").exit_code == 2
+  })
+}
+
+// From here on, what the command prints for a generated table is compared with go/build.
+
+table Target | goos: Str | goarch: Str {
+  linux      | "linux"   | "amd64"
+  android    | "android" | "arm64"
+  windows    | "windows" | "amd64"
+}
+
+type Listing = on | off | custom
+
+// cgo is left to Go if no row lists it, but the other two are then off.
+const table_tags: [Text; 3] = ["a", "b", "cgo"]
+
+type Listings = [Listing?; 3]
+
+data Row { target: Target, listings: Listings, is_dropped: Bool }
+
+fn columns(listings: Listings) -> Text {
+  var implied = "", custom = ""
+  for at, tag in table_tags {
+    match listings[at] {
+      some(:on) => implied.add(" {tag}")
+      some(:off) => implied.add(" !{tag}")
+      some(:custom) => custom.add(" {tag}")
+      none => {}
+    }
+  }
+
+  "{implied} |{custom}"
+}
+
+// Returns the tags that are on in each build. If `chosen` is given, just those custom tags are on.
+fn Row.builds(self, chosen: List<Text>? = none) -> List<List<Text>> {
+  var builds: List<List<Text>> = [[]]
+  for at, tag in table_tags {
+    with_tag = builds.map(build => build + [tag])
+    match (@listings[at], chosen) {
+      (some(:on), _) => builds = with_tag
+      (some(:off), _) => {}
+      (some(:custom), some(tags)) => if tags.has(tag) { builds = with_tag }
+      (some(:custom), none) => builds += with_tag
+      (none, _) => if tag == "cgo" { builds += with_tag }
+    }
+  }
+
+  builds
+}
+
+data GoFile { name: Text, source: Text }
+
+fn Row.compiles(self, file: GoFile, tags: [Text]) -> Bool {
+  GoBuild.compiles(file.name, file.source, @target.goos, @target.goarch, tags)
+}
+
+fn Row.may_compile(self, file: GoFile) -> Bool { @builds().any(tags => @compiles(file, tags)) }
+
+// Checks an example as it's printed, such as "p0 (linux/amd64) with a,b". Returns its row.
+fn checked_example(text: Str, rows: [Row], file: GoFile) -> Row {
+  [name, target, "with", listed, ..] = text.words().list() else panic("{text} isn't an example")
+  row = rows[name.trim_prefix("p").to_int() else panic("{name} isn't a platform")]
+  chosen: List<Text> = if listed == "no" { [] } else { listed.split(',').map(tag => "{tag}") }
+  expect target == "({row.target.goos}/{row.target.goarch})"
+  expect chosen.all(tag => table_tags.find(tag) is some(at) and row.listings[at] == :custom)
+  expect row.builds(chosen).all(tags => row.compiles(file, tags))
+  row
+}
+
+fn expect_go_agrees(status: Str, explanation: Str, rows: [Row], file: GoFile) {
+  kept_may = rows.any(row => not row.is_dropped and row.may_compile(file))
+  dropped_may = rows.any(row => row.is_dropped and row.may_compile(file))
+  expect kept_may == (status is "live" | "undecided")
+  match status {
+    "live" => expect not checked_example(explanation, rows, file).is_dropped
+    "undecided" => expect explanation.contains("the table has to say how Go sets cgo")
+    "dead" => expect not dropped_may
+    else => {
+      expect status == "stranded" and dropped_may
+      if explanation.cut(';').0.strip_prefix("built today on ") is some(example) {
+        expect checked_example(example, rows, file).is_dropped
+      }
+    }
+  }
+}
+
+fn sample_files() -> List<GoFile> {
+  var files = List<GoFile>()
+  for at, constraint in ["a", "!a && !b", "a && b", "!cgo", "cgo && !b || a && !unix"] {
+    for ending in ["", "_linux", "_amd64"] {
+      files.push(GoFile { name: "f{at}{ending}.go", source: "//go:build {constraint}\npackage p" })
+    }
+  }
+
+  files.sorted_by(file => file.name[..])
+}
+
+test "Go agrees with every line that's printed" (shared: Listings, own: [Row; 3]) with scenarios {
+  var text = "* | | {columns(shared)}\n", arguments = "src table", rows = List<Row>()
+  for at, row in own {
+    text.add("p{at} | {row.target.goos}/{row.target.goarch} | {columns(row.listings)}\n")
+    if row.is_dropped { arguments.add(" --drop p{at}") }
+    var whole = row
+    for tag, edit listing in whole.listings { listing = listing else shared[tag] }
+    rows.push(whole)
+  }
+
+  samples = sample_files()
+  files = samples.map(file => ("src/{file.name}", file.source)) + [("table", text)]
+  scenarios.run(main, autostart: false, files: files.map(x => (x.0[..], x.1.bytes)), () => {
+    run = run_command(arguments)
+    lines = run.stdout.lines()
+    expect lines.size == samples.size
+    expect run.exit_code == if lines.any(line => line.starts_with("undecided")) { 1 } else { 0 }
+    for at, file in samples {
+      [status, path, explanation] = lines[at].split('\t').list() else panic("it isn't three cells")
+      expect path == "src/{file.name}"
+      expect_go_agrees(status, explanation, rows, file)
+    }
   })
 }
