@@ -46,6 +46,22 @@ fn statuses() -> List<Text> {
   findings().map(finding => "{finding.name} {finding.status.name}")
 }
 
+test "tests and vendored files are judged, and only .go files" {
+  for path in [
+    "vendor/c.go", "testdata2/c_test.go", "cargo", "c.go.txt", "c_plan9.s", "d.go/e.go",
+  ] {
+    Fs.files["src/{path}"] = copy "package p".bytes
+  }
+
+  expect statuses() == [
+    "a_plan9.go dead",
+    "d.go/e.go live",
+    "sub/b_windows.go stranded",
+    "testdata2/c_test.go live",
+    "vendor/c.go live",
+  ]
+}
+
 test "a file that's compiled through a link is spared" {
   file_details.make_symlink("a_plan9.go", "src/x_linux.go")
   file_details.make_symlink("sub/b_windows.go", "src/y.go")

@@ -59,3 +59,15 @@ test "a stranded file says where it's built today" {
       + "its constraint needs !unix; on every platform that's left, unix is on"
   expect said("race", drop: 3) == "undecided today; no platform is left"
 }
+
+test "a file that's dead anyway is explained on the dropped platforms too" {
+  expect said("!unix && !windows", drop: 1)
+    == "its constraint needs !unix && !windows; on linux,mac, unix is on; on win, windows is on"
+}
+
+test "an example names every tag that it needs" {
+  tags = List.filled_by(100, n => "t{n.zero_pad(2)}")
+  platform = platform_table.parse(table_text)[0]
+  expect example_text(Example { platform, switched_on: tags.reversed() })
+    == "linux (linux/amd64) with {tags.join(",")}"
+}

@@ -65,6 +65,20 @@ test "a search that runs too long is undecided" with scenarios {
   })
 }
 
+test "a file that isn't Go is undecided, even if the name rules it out" with scenarios {
+  with_tool(() => {
+    write_file("src/a_plan9.go", "hello")
+    expect line_about("src/a_plan9.go")
+      == "undecided\tsrc/a_plan9.go\tit doesn't begin as valid Go: 1:1: expected 'package', found hello"
+  })
+}
+
+test "the search makes 10,000 guesses unless it's told otherwise" with scenarios {
+  with_tool(() => {
+    expect run_command("--help").stdout.contains("(10000 by default)")
+  })
+}
+
 test "a source folder that can't be listed gives no advice" with scenarios {
   with_tool(() => {
     main_host().edit_disk(disk => disk.denied = ["src/a_plan9.go"])

@@ -147,6 +147,24 @@ test "Go agrees about a test that uses cgo, and about package documentation" {
   expect_go_agrees("a.go", "package documentation", "linux", "amd64")
 }
 
+test "Go agrees about names that are close to its special ones" {
+  stem =
+    each("latest", "test", "-a", "~a", "#a", "a_plan9_gen", "a_plan9_tests", "a-plan9", "a_plan9x")
+  expect_go_agrees("{stem}.go", "package p" + each("", "\nimport \"C\""), "linux", "amd64")
+}
+
+test "Go agrees about packages and imports that are close to its special ones" {
+  source = each(
+    "package doc",
+    "package documentation_test",
+    "package main",
+    "package p; import \"c\"",
+    "package p; import C \"os\"",
+    "package p; import \"\\x43\"",
+  )
+  expect_go_agrees("a.go", source, "linux", "amd64")
+}
+
 test "both names of boringcrypto are one tag" {
   names = ["boringcrypto", "goexperiment.boringcrypto"]
   table = platform_table.parse("only | linux/amd64 | | {names[each(0, 1)]}")

@@ -23,3 +23,10 @@ cat out err | in_readme
 
 check --drop windows
 grep '^stranded' out | in_readme
+
+# A report that's cut short mustn't pass for a whole one.
+if [ -c /dev/full ]; then
+  code=0
+  "$PROGRAM" example/shop example/platforms.txt > /dev/full 2> err || code=$?
+  test "$code" = 3
+fi
