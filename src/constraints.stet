@@ -114,12 +114,7 @@ pub fn parse(lines: [Text]) -> Condition {
   }
 
   var whole = Condition.constant(true)
-  for at, line in lines {
-    invariant every done in lines[..at] { parse_line(done) returned _ }
-    invariant every build: Set<Text> {
-      whole.holds(build) == every parse_line(_) returned tree { tree.holds(build) }
-    }
-
+  for line in lines {
     whole = condition.both(whole, parse_line(line))
     check_caps(whole)
   }

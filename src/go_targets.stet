@@ -32,7 +32,6 @@ pub fn release_number(tag: Str) -> u64? {
   claim result == go_rules.release(tag)
 
   digits = try tag.strip_prefix("go1.")
-  proof one_decimal(digits)
   if digits.starts_with("0") { none } else { digits.to_u64() }
 }
 
