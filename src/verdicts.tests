@@ -65,6 +65,14 @@ fn expect_go_agrees(name: Str, source: Str, goos: Str, goarch: Str) {
     :dead => expect working.is_empty()
     :stranded(_) | :undecided(_) => panic("the table settles every tag")
   }
+
+  // One working example could hide a condition that's too strict, so try each choice alone too.
+  for tags in choices {
+    cgo = if tags.has("cgo") { "" } else { "!cgo" }
+    fixed = platform_table.parse("only | {goos}/{goarch} | go1.21 {tags.join(" ")} {cgo} |")
+    verdict = judge(file.condition(), fixed, [], 0)
+    expect if working.has(tags) { verdict is :live(_) } else { verdict is :dead }
+  }
 }
 
 table HeaderLine         | text: Str {
