@@ -118,3 +118,16 @@ test "a link that leaves the folder may come back to another link" {
   expect statuses()
     == ["a_plan9.go undecided", "sub/b_windows.go stranded", "x_aix.go undecided", "y.go undecided"]
 }
+
+test "a link in a skipped folder spares its file, since Go can import that folder" {
+  folder = each("_impl", "testdata", ".gen")
+  io.make_folders("src/{folder}")
+  file_details.make_symlink("../a_plan9.go", "src/{folder}/x.go")
+  expect findings().any(finding => finding.name == "a_plan9.go" and finding.status == :undecided)
+}
+
+test "a link that leaves the folder may come back to a link that isn't a Go file" {
+  file_details.make_symlink("a_plan9.go", "src/current")
+  file_details.make_symlink("../src/current", "src/x.go")
+  expect statuses() == ["a_plan9.go undecided", "sub/b_windows.go stranded", "x.go undecided"]
+}
