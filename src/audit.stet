@@ -149,7 +149,15 @@ pub fn audit(folder: Path, question: Question) -> List<Finding> {
     }
   }
 
-  // Deleting the dead and stranded files breaks no link that Go may compile.
+  // Deleting the dead and stranded files breaks no link that Go may compile, or pass through.
+  claim if succeeds {
+    any io.walk(_, _, _) returned entries {
+      every entry in entries {
+        if entry.stat.kind is :link { examine_file(entry, _) returned _ }
+      }
+    }
+  }
+
   claim if succeeds {
     every examine_file(_, _) returned link {
       every finding in result {

@@ -131,3 +131,49 @@ test "a link that leaves the folder may come back to a link that isn't a Go file
   file_details.make_symlink("../src/current", "src/x.go")
   expect statuses() == ["a_plan9.go undecided", "sub/b_windows.go stranded", "x.go undecided"]
 }
+
+table Place | folder: Str         | way_up: Str {
+  top       | ""                  | ""
+  below     | "sub/"              | "../"
+  skipped   | "_impl/"            | "../"
+  deep      | "sub/testdata/pkg/" | "../../../"
+}
+
+table Ending | text: Str {
+  kept       | ".go"
+  dropped    | "_windows.go"
+  unbuilt    | "_aix.go"
+  not_go     | ".txt"
+}
+
+data Link { place: Place, ending: Ending, leaves_folder: Bool }
+
+test "the advice breaks no chain of links that Go compiles" (links: [Link?; 4]) {
+  Fs.files["src/unused_plan9.go"] = copy "package p".bytes
+
+  // Each link leads to the one before it, and the first leads to a file that's dead by its name.
+  var chain: List<Text> = ["a_plan9.go"], needed_today = 0, needed_after_drop = 0
+  for at, link in links.filter_map(link => link) {
+    folder = "src/{link.place.folder}"
+    name = "{link.place.folder}link{at}{link.ending.text}"
+    detour = if link.leaves_folder { "../src/" } else { "" }
+    io.make_folders(system.any_path(folder))
+    file_details.make_symlink(
+      system.any_path("{link.place.way_up}{detour}{chain[at]}"),
+      system.any_path("src/{name}"),
+    )
+
+    chain.push(name)
+    if link.ending is :kept | :dropped { needed_today = chain.size }
+    if link.ending is :kept { needed_after_drop = chain.size }
+  }
+
+  report = findings()
+  expect report.any(finding => finding.name == "unused_plan9.go" and finding.status == :dead)
+  for finding in report {
+    expect not (finding.status == :dead and chain[..needed_today].has(finding.name))
+    expect not (finding.is_deletable() and chain[..needed_after_drop].has(finding.name))
+    expect not (finding.name.contains("_impl/") or finding.name.contains("testdata/"))
+    expect not finding.name.ends_with(".txt")
+  }
+}
