@@ -8,8 +8,10 @@
   often generators that are run by name, so the explanation warns of that.
 - **Does `import "C"` count as a condition?** The spec names only constraints and filename endings.
   Go leaves such a file out without cgo, so it counts, or an example might not build the file.
-- **Do links count that are outside the source folder, or in a folder that's skipped or can't be
-  read?** They aren't seen, so a file that's only compiled through one can be called dead.
+- **Do links count that are outside the source folder, or in a folder that can't be read?** They
+  aren't seen, so a file that's only compiled through one can be called dead. That includes
+  x.go -> ../ext/y.go -> ../src/a_plan9.go, where only x.go is undecided. Following x.go would mean
+  letting the program read outside the paths that it's given.
 
 ## Rules that must always hold
 1. A file is never called dead while some supported platform, with some choice of its custom tags,
@@ -39,5 +41,9 @@
   called dead or stranded, but undecided. Links to folders aren't followed.
 - A link that can't be followed, as when it leaves the source folder, is undecided. It may come
   back in, so no file with the name that the link ends in is called dead or stranded.
-- A file or a subfolder that can't be read is undecided, and the run goes on.
+  The same goes for the name at the end of any link that isn't itself named .go.
+- Links in a skipped folder get no line, but spare files as the others do, since Go can import a
+  package from there.
+- A file or a subfolder that can't be read is undecided, and the run goes on. That includes a
+  subfolder that's skipped, or in one that is, since it may hold links.
 - Paths begin with the source folder as it was given. Control characters in them print as U+FFFD.

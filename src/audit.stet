@@ -17,6 +17,14 @@ fn is_skipped_folder(name: Str) -> Bool {
   base_name(name) == "testdata" or needs.is_hidden(base_name(name))
 }
 
+fn is_in_skipped_folder(name: Str) -> Bool {
+  (parent, some(_)) = name.cut_last('/') else return false
+  parent.split('/').any(folder => is_skipped_folder(folder))
+}
+
+// Whether a file or a link gets a line in the report.
+fn is_reported(name: Str) -> Bool { name.ends_with(".go") and not is_in_skipped_folder(name) }
+
 fn undecided(name: Str, explanation: Str) -> Finding {
   Finding { name, status: :undecided, explanation }
 }
@@ -75,15 +83,15 @@ fn examine_source(name: Str, source: [u8], question: Question) -> Finding {
 fn examine_file(entry: io.WalkEntry, question: Question) -> Finding {
   claim result.name == entry.name and result.is_link == (entry.stat.kind is :link)
 
-  // Whatever its status, a finding says which file it is, if that could be found.
-  claim io.stat(entry.path) called
+  // Whatever its status, a Go file's finding says which file it is, if that could be found.
+  claim if entry.name.ends_with(".go") { io.stat(entry.path) called }
   claim every io.stat(_) returned found {
     result.file == found.map(target => (target.device, target.inode))
   }
 
-  // A link that can't be followed says which name it ends in.
+  // A link that wasn't followed says which name it ends in.
   claim not result.is_link
-    or io.stat never failed
+    or io.stat returned _
     or any target_name(link) returned name { link == entry.path and result.lost_target == name }
 
   // A file is undecided unless it was read and its condition was found. Then the advice is true.
@@ -95,8 +103,14 @@ fn examine_file(entry: io.WalkEntry, question: Question) -> Finding {
     }
 
   is_link = entry.stat.kind == :link
+  lost_target = if is_link { target_name(entry.path) } else { none }
+
+  // A link with any other name only matters as a step on the way from one that Go compiles.
+  if not entry.name.ends_with(".go") {
+    return Finding { ..undecided(entry.name, "it isn't a Go file"), is_link, lost_target }
+  }
+
   found = io.stat(entry.path) catch e {
-    lost_target = if is_link { target_name(entry.path) } else { none }
     return Finding { ..unreadable(entry.name, e), is_link, lost_target }
   }
 
@@ -132,11 +146,11 @@ pub fn audit(folder: Path, question: Question) -> List<Finding> {
     every finding in result { is_examined(finding) }
   }
 
-  // Every Go file in the listing is examined and reported.
+  // Every Go file in the listing is examined and reported, unless it's in a skipped folder.
   claim if succeeds {
     any io.walk(_, _, _) returned entries {
       every entry in entries {
-        if entry.stat.kind is not :folder and entry.name.ends_with(".go") {
+        if entry.stat.kind is not :folder and is_reported(entry.name) {
           examine_file(entry, _) returned _
         }
       }
@@ -145,7 +159,7 @@ pub fn audit(folder: Path, question: Question) -> List<Finding> {
 
   claim if succeeds {
     every examine_file(_, _) returned examined {
-      result.any(finding => finding.is_same_or_spared(examined))
+      if is_reported(examined.name) { result.any(finding => finding.is_same_or_spared(examined)) }
     }
   }
 
@@ -173,8 +187,9 @@ pub fn audit(folder: Path, question: Question) -> List<Finding> {
       and any io.walk(top, _, _) returned entries { top == folder and entries.has(entry) }
   }
 
+  // Go can import a package from a skipped folder, so the links in one count too.
   var findings = List<Finding>()
-  entries = io.walk(folder, enter: name => not is_skipped_folder(name), on_failure: (name, e) => {
+  entries = io.walk(folder, enter: _ => true, on_failure: (name, e) => {
     invariant every finding in findings { finding.status is :undecided }
 
     findings.push(undecided(name, "the folder can't be read: {e.reason}"))
@@ -183,7 +198,7 @@ pub fn audit(folder: Path, question: Question) -> List<Finding> {
   for at, entry in entries {
     invariant every examine_file(_, _) returned examined { findings.has(examined) }
     invariant every done in entries[..at] {
-      if done.stat.kind is not :folder and done.name.ends_with(".go") {
+      if done.stat.kind is :link or (done.stat.kind is not :folder and is_reported(done.name)) {
         examine_file(done, _) returned _
       }
     }
@@ -191,20 +206,21 @@ pub fn audit(folder: Path, question: Question) -> List<Finding> {
     invariant every finding in findings { is_examined(finding) }
 
     if entry.stat.kind == :folder {
-      if is_skipped_folder(entry.name) {
+      if is_skipped_folder(entry.name) and not is_in_skipped_folder(entry.name) {
         findings.push(Finding {
           name: entry.name,
           status: :skipped,
           explanation: "Go's ./... passes over this folder",
         })
       }
-    } else if entry.name.ends_with(".go") {
+    } else if entry.stat.kind == :link or is_reported(entry.name) {
       findings.push(examine_file(entry, question))
     }
   }
 
   links.spare_namesakes(edit findings)  // This comes first, since a namesake may be a link itself.
   links.spare_linked(edit findings)
+  findings.retain(finding => not finding.is_link or is_reported(finding.name))
   findings.sort_by(finding => finding.name[..])
   findings
 }

@@ -35,9 +35,10 @@ test "a pipe isn't waited for" {
   expect lines()[0] == "undecided\tsrc/a.go\tit isn't a regular file\n"
 }
 
-test "folders that Go passes over aren't entered" {
+test "what's in a folder that Go passes over gets no line" {
   folder = each("testdata", "_old", ".git")
   Fs.files["src/sub/{folder}/c_plan9.go"] = []
+  Fs.files["src/sub/{folder}/_inner/d.go"] = []
   expect findings().count(finding => finding.name.contains(folder)) == 1
   expect findings().any(finding => finding.name == "sub/{folder}" and finding.status == :skipped)
 }
@@ -109,7 +110,7 @@ test "each link on the way to a file is spared too" {
 test "a link that leaves the folder spares the files that it may come back to" {
   file_details.make_symlink("../src/sub/b_windows.go", "src/x.go")
   expect statuses() == ["a_plan9.go dead", "sub/b_windows.go undecided", "x.go undecided"]
-  expect findings()[1].explanation == "the link x.go can't be followed, and may lead to this file"
+  expect findings()[1].explanation == "the link x.go wasn't followed, and may lead to this file"
 }
 
 test "a link that leaves the folder may come back to another link" {
@@ -124,6 +125,18 @@ test "a link in a skipped folder spares its file, since Go can import that folde
   io.make_folders("src/{folder}")
   file_details.make_symlink("../a_plan9.go", "src/{folder}/x.go")
   expect findings().any(finding => finding.name == "a_plan9.go" and finding.status == :undecided)
+}
+
+test "a link in a skipped folder spares nothing if it's dead by its own name" {
+  io.make_folders("src/_impl")
+  file_details.make_symlink("../a_plan9.go", "src/_impl/x_aix.go")
+  expect statuses() == ["_impl skipped", "a_plan9.go dead", "sub/b_windows.go stranded"]
+}
+
+test "a folder that can't be searched for links is undecided, even in a skipped one" {
+  io.make_folders("src/_impl/locked")
+  file_details.chmod("src/_impl/locked", 0)
+  expect statuses()[..2] == ["_impl skipped", "_impl/locked undecided"]
 }
 
 test "a link that leaves the folder may come back to a link that isn't a Go file" {

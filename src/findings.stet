@@ -22,7 +22,7 @@ pub data Finding {
   explanation: Text,
   file: FileId? = none,
   is_link: Bool = false,
-  lost_target: Text? = none,  // the last name in a link that can't be followed
+  lost_target: Text? = none,  // the last name in a link that wasn't followed
 }
 
 pub fn Finding.is_deletable(self) -> Bool { @status is :dead | :stranded }

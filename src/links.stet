@@ -6,7 +6,8 @@ spec fn only_spares(was: [Finding], now: [Finding]) -> Bool {
   now.size == was.size and every at in 0..now.size { now[at].is_same_or_spared(was[at]) }
 }
 
-// A link that leaves the source folder can't be followed, but Go may follow it back in.
+// A link that leaves the source folder can't be followed, but Go may follow it back in, and then
+// through links of any name.
 pub fn spare_namesakes(edit findings: List<Finding>) {
   claim only_spares(old findings, findings)
   claim every link in old findings {
@@ -30,7 +31,7 @@ pub fn spare_namesakes(edit findings: List<Finding>) {
     }
 
     if finding.is_deletable() and links.get(base_name(finding.name)) is some(link) {
-      finding.spare("the link {link} can't be followed, and may lead to this file")
+      finding.spare("the link {link} wasn't followed, and may lead to this file")
     }
   }
 }
