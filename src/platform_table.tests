@@ -63,3 +63,8 @@ test "boringcrypto is another name for goexperiment.boringcrypto" {
   expect refusal("a | js/wasm | goexperiment.boringcrypto !boringcrypto |")
     == "line 1: goexperiment.boringcrypto is listed in two ways"
 }
+
+test "a release is refused unless it's written as Go's tag for it" {
+  word = each("go1.20.14", "go1.20rc1", "1.20", "Go1.20")
+  expect parse("* | | go1.26 |\nlegacy | linux/amd64 | {word} |") fails :bad_row(2, _)
+}
