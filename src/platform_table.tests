@@ -68,3 +68,12 @@ test "a release is refused unless it's written as Go's tag for it" {
   word = each("go1.20.14", "go1.20rc1", "1.20", "Go1.20")
   expect parse("* | | go1.26 |\nlegacy | linux/amd64 | {word} |") fails :bad_row(2, _)
 }
+
+test "however a row writes its release, it never gets another one" (minor: u8, patch: u8) {
+  front = each("go1.", "Go1.", "GO1.", "1.", "go 1.", "go1.0")
+  back = each("", ".{patch}", "rc{patch}", "beta{patch}", ".x", ".")
+  word = "{front}{minor}{back}"
+  row = each("{word} |", "| {word}", "!{word} |")
+  platforms = parse("* | | go1.300 |\nlegacy | linux/amd64 | {row}") catch _ { return }
+  expect platforms[0].release == u64(minor)
+}
