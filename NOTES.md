@@ -27,6 +27,8 @@
 ## Other rules
 - Go 1.26's rules for headers and filenames apply, whichever release a row names. A GOOS or GOARCH
   that it doesn't know is refused in the table, since a typo there would make live files dead.
+- A word in the table that begins with `go1.` or `1.`, in either case, is refused unless it's Go's
+  tag for a release. So `go1.20.14` has to be written `go1.20`.
 - `boringcrypto` is read as `goexperiment.boringcrypto`, as Go reads it, in constraints and in the
   table. Examples and explanations use the longer name, which is the one that `-tags` needs.
 - Only .go files are judged, including tests and those in vendor/.

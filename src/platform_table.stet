@@ -17,6 +17,7 @@ pub type Problem =
   | bad_target(Text)
   | misplaced_shared_row
   | bad_tag(Text)
+  | bad_release(Text)
   | conflicting_tag(Text)
   | set_by_target(Text)
   | implied_only(Text)
@@ -31,6 +32,7 @@ fn Problem.message(self) -> Text {
     :bad_target(target) => "'{target}' isn't a GOOS/GOARCH that Go knows"
     :misplaced_shared_row => "the * row has to be the first, and have no GOOS/GOARCH"
     :bad_tag(word) => "'{word}' isn't a build tag"
+    :bad_release(word) => "'{word}' looks like a release, which has to be written as go1.N"
     :conflicting_tag(tag) => "{tag} is listed in two ways"
     :set_by_target(tag) => "{tag} is always on for this GOOS/GOARCH"
     :implied_only(tag) => "{tag} can only be implied, so give each release or compiler a row"
@@ -51,6 +53,9 @@ fn is_tag(word: Str) -> Bool {
   not word.is_empty()
     and word.chars.all(char => unicode.is_letter(char) or char.is_digit() or char is '_' | '.')
 }
+
+// Go has no tag such as go1.20.14 or 1.20, and taking one as ordinary would lose the row's release.
+fn looks_like_release(word: Str) -> Bool { word.lower_ascii().trim_prefix("go").starts_with("1.") }
 
 // Either no compiler is listed, or one is on and the other is off.
 spec fn Tags.has_one_compiler(self) -> Bool {
@@ -90,6 +95,8 @@ fn Tags.add(edit self, word: Str, setting: Setting) {
 
   tag = go_targets.current_name(word)
   release = go_targets.release_number(tag)
+  if release is none and looks_like_release(tag) { fail Problem.bad_release(word) }
+
   is_compiler = tag is "gc" | "gccgo"
   if (release is not none or is_compiler) and setting != :on { fail Problem.implied_only(tag) }
 

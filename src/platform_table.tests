@@ -66,7 +66,12 @@ test "boringcrypto is another name for goexperiment.boringcrypto" {
 
 test "a release is refused unless it's written as Go's tag for it" {
   word = each("go1.20.14", "go1.20rc1", "1.20", "Go1.20")
-  expect parse("* | | go1.26 |\nlegacy | linux/amd64 | {word} |") fails :bad_row(2, _)
+  expect parse("* | | go1.26 |\nlegacy | linux/amd64 | {word} |") fails :bad_row(2, :bad_release(_))
+}
+
+test "a tag that only has a version in it is accepted" {
+  word = each("v1.2", "k8s1.20", "go1", "gogo1.2", "386.sse2")
+  expect parse("a | linux/386 | | {word}")[0].setting(word) == :custom
 }
 
 test "however a row writes its release, it never gets another one" (minor: u8, patch: u8) {
