@@ -194,3 +194,14 @@ test "a row that turns boringcrypto on overrides the * row, by either name" {
     platform_table.parse("* | | !boringcrypto |\nfips | linux/amd64 | goexperiment.boringcrypto |")
   expect judge(constraints.parse(["//go:build boringcrypto"]), table, [], 9) is :live(_)
 }
+
+fn verdict_without_unix(implied: Str) -> Verdict {
+  table = platform_table.parse("legacy | linux/amd64 | {implied} |")
+  judge(constraints.parse(["//go:build !unix"]), table, [], 9)
+}
+
+test "a row from before Go 1.19, which added the tag unix, has to say how it's set" {
+  expect verdict_without_unix("go1.18") == :undecided([:unsettled("legacy", ["unix"])])
+  expect verdict_without_unix("go1.18 !unix") is :live(_)
+  expect verdict_without_unix(each("go1.18 unix", "go1.19", "")) == :dead
+}
