@@ -16,6 +16,11 @@ spec fn is_unix(system: Text) -> Bool {
     or system is "illumos" | "ios" | "linux" | "netbsd" | "openbsd" | "solaris"
 }
 
+// Whether this is one of the tags above, and Go 1.N is known not to have had it yet.
+pub spec fn is_too_new(tag: Text, minor: u64?) -> Bool {
+  tag == "unix" and minor is some(number) and number <= 18
+}
+
 // Whether one of Go's flags or variables may turn the tag on, with no -tags flag.
 pub spec fn is_up_to_go(tag: Text, architecture: Text) -> Bool {
   tag == "cgo"  // CGO_ENABLED

@@ -34,6 +34,9 @@ pub fn Platform.setting(self, tag: Text) -> Setting {
       })
   }
 
+  // Nor is a tag taken as on in a release that's too old to set it.
+  claim if result is :on and @listed.get(tag) != :on { not go_rules.is_too_new(tag, @release) }
+
   // An example can only switch on a tag that the table lists as custom.
   claim if result is :custom { @listed.get(tag) == :custom }
 
