@@ -1,7 +1,7 @@
 // Which tags Go sets, for claims to use. This says it again, apart from the code in go_targets.stet
 // and in the words of `go help buildconstraint`, so that one slip can't change both.
 
-// Whether every build for this GOOS and GOARCH has the tag on.
+// Whether every build for this GOOS and GOARCH has the tag on, in today's Go.
 pub spec fn is_always_on(tag: Text, system: Text, architecture: Text) -> Bool {
   tag == system
     or tag == architecture

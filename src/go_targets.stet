@@ -27,6 +27,9 @@ pub table family(system: Str) -> List<Text> {
   else      => []
 }
 
+// The tag unix came with Go 1.19. The other tags of a family are as old as its GOOS.
+pub const first_release_with_unix = 19
+
 // Returns 21 for "go1.21". Other spellings, such as "go1.021" and "go1.21.3", are ordinary tags.
 pub fn release_number(tag: Str) -> u64? {
   claim result == go_rules.release(tag)

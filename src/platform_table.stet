@@ -190,7 +190,7 @@ fn parse_platform(name: Str, target: Str, own: Tags, shared: Tags) -> Platform {
   }
 
   for tag, setting in platform.listed {
-    if setting != :on and platform.is_target_tag(tag) { fail Problem.set_by_target(tag) }
+    if platform.setting(tag) != setting { fail Problem.set_by_target(tag) }
   }
 
   platform

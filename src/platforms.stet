@@ -16,11 +16,15 @@ pub data Platform {
   listed: Map<Text, Setting> = Map(),
 }
 
-// Whether the platform's GOOS and GOARCH alone turn this tag on.
-pub fn Platform.is_target_tag(self, tag: Str) -> Bool {
+// Whether the platform's GOOS and GOARCH alone turn this tag on, in today's Go.
+fn Platform.is_target_tag(self, tag: Str) -> Bool {
   claim result == go_rules.is_always_on(tag, @system, @architecture)
 
   tag == @system or tag == @architecture or go_targets.family(@system).any(name => name == tag)
+}
+
+fn Platform.predates(self, tag: Str) -> Bool {
+  tag == "unix" and @release is some(release) and release < go_targets.first_release_with_unix
 }
 
 pub fn Platform.setting(self, tag: Text) -> Setting {
@@ -42,12 +46,15 @@ pub fn Platform.setting(self, tag: Text) -> Setting {
 
   claim result
     == if go_rules.is_always_on(tag, @system, @architecture) {
-      Setting.on
+      if go_rules.is_too_new(tag, @release) { @listed.get(tag) else :unstated } else { Setting.on }
     } else {
       @listed.get(tag) else @unlisted_setting(tag)
     }
 
-  if @is_target_tag(tag) { return :on }
+  if @is_target_tag(tag) {
+    return if @predates(tag) { @listed.get(tag) else :unstated } else { :on }
+  }
+
   if @listed.get(tag) is some(setting) { return setting }
   if go_targets.release_number(tag) is some(wanted) {
     release = @release else return :unstated

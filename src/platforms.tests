@@ -30,6 +30,13 @@ test "a release turns on the earlier ones" {
   expect platform.setting(each("go1.22", "go1.100", "go1.0", "go1.09", "go1.21.0", "go1")) == :off
 }
 
+test "a release from before unix leaves that tag to the table, and only on a Unix" {
+  old_phone = Platform { ..phone, release: 18 }
+  expect old_phone.setting("unix") == :unstated
+  expect old_phone.setting(each("android", "linux", "arm64")) == :on
+  expect Platform { ..old_phone, system: "windows" }.setting("unix") == :off
+}
+
 test "gccgo takes the place of gc" {
   expect Platform { ..phone, listed: Map.of_pairs([("gccgo", :on)]) }.setting("gc") == :off
 }
