@@ -82,3 +82,7 @@ test "however a row writes its release, it never gets another one" (minor: u8, p
   platforms = parse("* | | go1.300 |\nlegacy | linux/amd64 | {row}") catch _ { return }
   expect platforms[0].release == u64(minor)
 }
+
+test "a comment doesn't swallow the rows below it if lines end in CR alone" {
+  expect parse("a | js/wasm | | # main\rb | aix/ppc64 | |\r") fails :bad_row(1, _)
+}
