@@ -86,3 +86,31 @@ test "however a row writes its release, it never gets another one" (minor: u8, p
 test "a comment doesn't swallow the rows below it if lines end in CR alone" {
   expect parse("a | js/wasm | | # main\rb | aix/ppc64 | |\r") fails :bad_row(1, _)
 }
+
+table LineEnd | text: Str {
+  lf          | "\n"
+  cr_lf       | "\r\n"
+  cr          | "\r"
+}
+
+data Line { is_row: Bool, has_comment: Bool, end: LineEnd }
+
+test "a table is read whole or refused, however its lines end" (lines: List<Line>) {
+  var text = "first | js/wasm | |\n", names: List<Text> = ["first"]
+  for at, line in lines {
+    if line.is_row {
+      text.add("p{at} | js/wasm | |")
+      names.push("p{at}")
+    }
+
+    if line.has_comment { text.add("# note") }
+    text.add(line.end.text)
+  }
+
+  platforms = parse(text) catch _ {
+    expect lines.any(line => line.end == :cr)
+    return
+  }
+
+  expect platforms.map(platform => platform.name) == names
+}
