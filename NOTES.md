@@ -27,6 +27,7 @@
 ## Other rules
 - Go 1.26's rules for headers and filenames apply, whichever release a row names. A GOOS or GOARCH
   that it doesn't know is refused in the table, since a typo there would make live files dead.
+- A table is refused if a CR alone separates two of its lines, since a comment could hide a row.
 - A word in the table that begins with `go1.` or `1.`, in either case, is refused unless it's Go's
   tag for a release. So `go1.20.14` has to be written `go1.20`.
 - `boringcrypto` is read as `goexperiment.boringcrypto`, as Go reads it, in constraints and in the

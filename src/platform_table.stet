@@ -11,6 +11,7 @@ import ./table_rules {
 }
 
 pub type Problem =
+  | bad_line_end
   | wrong_columns
   | bad_name(Text)
   | repeated_name(Text)
@@ -26,6 +27,7 @@ pub type TableError = no_platforms | bad_row(line_number: Int, Problem)
 
 fn Problem.message(self) -> Text {
   match self {
+    :bad_line_end => "lines have to end in LF or CR LF, and not in CR alone"
     :wrong_columns => "expected NAME | GOOS/GOARCH | implied tags | custom tags"
     :bad_name(name) => "a platform's name has to be one word with no commas, unlike '{name}'"
     :repeated_name(name) => "there's already a platform named {name}"
@@ -245,6 +247,8 @@ pub fn parse(text: Str) -> List<Platform> {
   lines = text.trim_prefix("\u{feff}").lines()
   for index, line in lines {
     invariant reader.rows == rows(lines[..index]) and reader.has_read_rows()
+
+    if line.trim_end().has('\r') { fail TableError.bad_row(index + 1, :bad_line_end) }
 
     (row, _comment) = line.cut('#')
     if row.is_blank() { continue }

@@ -84,7 +84,7 @@ test "however a row writes its release, it never gets another one" (minor: u8, p
 }
 
 test "a comment doesn't swallow the rows below it if lines end in CR alone" {
-  expect parse("a | js/wasm | | # main\rb | aix/ppc64 | |\r") fails :bad_row(1, _)
+  expect parse("a | js/wasm | | # main\rb | aix/ppc64 | |\r") fails :bad_row(1, :bad_line_end)
 }
 
 table LineEnd | text: Str {
