@@ -6,6 +6,16 @@
   that hangs on such a tag is undecided until the table says.
 - **Is a file with `//go:build ignore` dead?** No platform compiles it, so it is. But such files are
   often generators that are run by name, so the explanation warns of that.
+- **Is a file dead if it's needed but never compiled?** It is, with no warning. But deleting one
+  that a live file names in `//go:embed` breaks the build, `go generate` reads those tagged
+  `generate`, and one tagged `tools` keeps a module in go.mod. They could get a warning, or be spared.
+- **Should a row for an old release get that release's rules for headers and filenames?** It gets
+  Go 1.26's. So a_wasip1.go is dead with a `go1.20` row, though Go only learned that ending in 1.21,
+  and //go:build overrides +build even before 1.17.
+- **Should a feature such as `amd64.v3` in the `*` row only reach its own GOARCH?** It reaches every
+  row, so a fallback that needs `!amd64.v3` is dead even if there's an arm64 row.
+- **Should a path that isn't safe to print be escaped?** Its control characters, direction marks and
+  invalid bytes print as U+FFFD, so a dead file's line could name another file that's spelled that way.
 - **Does `import "C"` count as a condition?** The spec names only constraints and filename endings.
   Go leaves such a file out without cgo, so it counts, or an example might not build the file.
 - **Do links count that are outside the source folder, or in a folder that can't be read?** They
@@ -25,8 +35,8 @@
 6. The source folder is only read, and Go's parser can reach neither files nor the network.
 
 ## Other rules
-- Go 1.26's rules for headers and filenames apply, whichever release a row names. A GOOS or GOARCH
-  that it doesn't know is refused in the table, since a typo there would make live files dead.
+- A GOOS or GOARCH that Go 1.26 doesn't know is refused in the table, since a typo there would make
+  live files dead.
 - A table is refused if a CR alone separates two of its lines, since a comment could hide a row.
 - A word in the table that begins with `go1.` or `1.`, in either case, is refused unless it's Go's
   tag for a release. So `go1.20.14` has to be written `go1.20`.
@@ -49,4 +59,4 @@
   package from there.
 - A file or a subfolder that can't be read is undecided, and the run goes on. That includes a
   subfolder that's skipped, or in one that is, since it may hold links.
-- Paths begin with the source folder as it was given. Control characters in them print as U+FFFD.
+- Paths begin with the source folder as it was given.
