@@ -1,27 +1,13 @@
 # Notes
 
 ## Open questions about the spec
-- **What if the table is silent about a tag that Go sets by itself,** such as `cgo` or `go1.21`?
-  Taking it as off would call files dead that are compiled every day. So it isn't guessed: a file
-  that hangs on such a tag is undecided until the table says.
-- **Is a file with `//go:build ignore` dead?** No platform compiles it, so it is. But such files are
-  often generators that are run by name, so the explanation warns of that.
 - **Is a file dead if it's needed but never compiled?** It is, with no warning. But deleting one
   that a live file names in `//go:embed` breaks the build, `go generate` reads those tagged
   `generate`, and one tagged `tools` keeps a module in go.mod. They could get a warning, or be spared.
-- **Should a row for an old release get that release's rules for headers and filenames?** It gets
-  Go 1.26's. So a_wasip1.go is dead with a `go1.20` row, though Go only learned that ending in 1.21,
-  and //go:build overrides +build even before 1.17.
 - **Should a feature such as `amd64.v3` in the `*` row only reach its own GOARCH?** It reaches every
   row, so a fallback that needs `!amd64.v3` is dead even if there's an arm64 row.
 - **Should a path that isn't safe to print be escaped?** Its control characters, direction marks and
   invalid bytes print as U+FFFD, so a dead file's line could name another file that's spelled that way.
-- **Does `import "C"` count as a condition?** The spec names only constraints and filename endings.
-  Go leaves such a file out without cgo, so it counts, or an example might not build the file.
-- **Do links count that are outside the source folder, or in a folder that can't be read?** They
-  aren't seen, so a file that's only compiled through one can be called dead. That includes
-  x.go -> ../ext/y.go -> ../src/a_plan9.go, where only x.go is undecided. Following x.go would mean
-  letting the program read outside the paths that it's given.
 
 ## Rules that must always hold
 1. A file is never called dead while some supported platform, with some choice of its custom tags,
@@ -32,9 +18,16 @@
    undecided, and never dead.
 4. Dropping a platform only strands a file if no platform that's left could compile it.
 5. A file's conditions are the ones that Go itself would apply, from its header and its name.
-6. The source folder is only read, and Go's parser can reach neither files nor the network.
+6. The source folder is only read, and Go's parser can reach neither files nor the network. Nothing
+   is read outside the paths that the program is given, even to follow a link.
 
 ## Other rules
+- A tag that Go sets by itself, such as `cgo` or `go1.21`, is never guessed. A file that hangs on
+  one is undecided until the table says.
+- A file tagged `ignore` is dead, with a caution, since it may be a generator that's run by name.
+- A file that imports "C" needs `cgo`.
+- Every row gets Go 1.26's rules for filenames and headers, whatever its release.
+- Links that are outside the source folder, or in a folder that can't be read, aren't seen.
 - A GOOS or GOARCH that Go 1.26 doesn't know is refused in the table, since a typo there would make
   live files dead.
 - A table is refused if a CR alone separates two of its lines, since a comment could hide a row.
