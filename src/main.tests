@@ -108,6 +108,93 @@ test "bad input gives no advice" with scenarios {
   })
 }
 
+// Runs the command on just these files, with the table `rows`.
+fn run_on(rows: Str, sources: [(Str, Str)], options: Str = "") -> CommandResult {
+  files = sources.map(x => ("src/{x.0}", x.1)) + [("table", rows)]
+  var outcome = CommandResult {}
+  scenarios.run(main, autostart: false, files: files.map(x => (x.0[..], x.1.bytes)), () => {
+    outcome = run_command("src table {options}")
+  })
+
+  outcome
+}
+
+const server_row = "server | linux/amd64 | go1.26 |\n"
+
+fn embedding(lines: Str) -> Text {
+  "package p\n\nimport \"embed\"\n\n{lines}\nvar files embed.FS\n"
+}
+
+test "an embedded file is undecided, unless it's live" with scenarios {
+  run = run_on(server_row, [
+    ("main.go", embedding(`//go:embed tmpl/*.go "_my stub.go"`)),
+    ("_my stub.go", "package p\n"),
+    ("old_plan9.go", "package p\n"),
+    ("tmpl/a.go", "//go:build ignore\n\npackage p\n"),
+    ("tmpl/b.go", "package p\n"),
+    ("tmpl/sub/c_plan9.go", "package p\n"),
+  ])
+  expect run.exit_code == 1
+  expect run.stdout.lines() == [
+    "undecided\tsrc/_my stub.go\tmain.go embeds it",
+    "live\tsrc/main.go\tserver (linux/amd64) with no custom tags",
+    "dead\tsrc/old_plan9.go\tits name needs plan9; on server, plan9 is off",
+    "undecided\tsrc/tmpl/a.go\tmain.go embeds it",
+    "live\tsrc/tmpl/b.go\tserver (linux/amd64) with no custom tags",
+    "dead\tsrc/tmpl/sub/c_plan9.go\tits name needs plan9; on server, plan9 is off",
+  ]
+}
+
+test "a whole folder is embedded, but its hidden files only by all:" with scenarios {
+  run = run_on(server_row, [
+    ("web/assets.go", embedding("//go:embed plain\n//go:embed all:every")),
+    ("web/z_test.go", embedding("//go:embed plain/deep/a_plan9.go")),
+    ("web/plain/deep/a_plan9.go", "package p\n"),
+    ("web/plain/_b.go", "package p\n"),
+    ("web/every/_c.go", "package p\n"),
+    ("plain/d_plan9.go", "package p\n"),
+  ])
+  expect run.exit_code == 1
+  expect run.stdout.lines() == [
+    "dead\tsrc/plain/d_plan9.go\tits name needs plan9; on server, plan9 is off",
+    "live\tsrc/web/assets.go\tserver (linux/amd64) with no custom tags",
+    "undecided\tsrc/web/every/_c.go\tweb/assets.go embeds it",
+    "dead\tsrc/web/plain/_b.go\tGo ignores names that begin with _ or .",
+    "undecided\tsrc/web/plain/deep/a_plan9.go\tweb/assets.go embeds it",
+    "live\tsrc/web/z_test.go\tserver (linux/amd64) with no custom tags",
+  ]
+}
+
+test "any embedder counts that isn't dead, but no string or block comment does" with scenarios {
+  quoted = "\n//go:embed t/two_plan9.go\n"
+  run = run_on(
+    server_row + "windows | windows/amd64 | go1.26 |\n",
+    sources: [
+      ("a_plan9.go", embedding("//go:embed t/one_plan9.go")),
+      ("b.go", "package p\n\nimport _ \"embed\"\n\nconst help = `{quoted}`\n\n/*{quoted}*/\n"),
+      ("c_windows.go", embedding("//go:embed t/three_plan9.go")),
+      ("d.go", "//go:build linux &&\n\n" + embedding("//go:embed t/four_windows.go")),
+      ("t/one_plan9.go", "package p\n"),
+      ("t/two_plan9.go", "package p\n"),
+      ("t/three_plan9.go", "package p\n"),
+      ("t/four_windows.go", "package p\n"),
+    ],
+    options: "--drop windows",
+  )
+  expect run.exit_code == 1
+  expect run.stdout.lines() == [
+    "dead\tsrc/a_plan9.go\tits name needs plan9; on every platform, plan9 is off",
+    "live\tsrc/b.go\tserver (linux/amd64) with no custom tags",
+    "stranded\tsrc/c_windows.go\tbuilt today on windows (windows/amd64) with no custom tags; "
+      + "its name needs windows; on server, windows is off",
+    "undecided\tsrc/d.go\tits constraint is malformed: unexpected end of expression",
+    "undecided\tsrc/t/four_windows.go\td.go embeds it",
+    "dead\tsrc/t/one_plan9.go\tits name needs plan9; on every platform, plan9 is off",
+    "undecided\tsrc/t/three_plan9.go\tc_windows.go embeds it",
+    "dead\tsrc/t/two_plan9.go\tits name needs plan9; on every platform, plan9 is off",
+  ]
+}
+
 // From here on, what the command prints for a generated table is compared with go/build.
 
 table Target | goos: Str | goarch: Str {
