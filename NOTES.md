@@ -1,9 +1,12 @@
 # Notes
 
 ## Open questions about the spec
-- **Is a file dead if it's needed but never compiled?** It is, with no warning. But deleting one
-  that a live file names in `//go:embed` breaks the build, `go generate` reads those tagged
-  `generate`, and one tagged `tools` keeps a module in go.mod. They could get a warning, or be spared.
+- **Is a file dead if it's needed but never compiled?** It is, with no warning, though `go generate`
+  reads those tagged `generate`, and one tagged `tools` keeps a module in go.mod.
+- **Does an embedder count if it's above the source folder?** The program may not read it, so it
+  isn't seen, and a file that only it embeds can be called dead. README.md gives this as a limit.
+- **Should a pattern match a name in another case?** It doesn't, as on Linux. On a disk that ignores
+  case, Go finds tmpl/a.go by `//go:embed Tmpl/a.go`, and that file isn't spared.
 - **Should a feature such as `amd64.v3` in the `*` row only reach its own GOARCH?** It reaches every
   row, so a fallback that needs `!amd64.v3` is dead even if there's an arm64 row.
 - **Should a path that isn't safe to print be escaped?** Its control characters, direction marks and
@@ -20,6 +23,8 @@
 5. A file's conditions are the ones that Go itself would apply, from its header and its name.
 6. The source folder is only read, and Go's parser can reach neither files nor the network. Nothing
    is read outside the paths that the program is given, even to follow a link.
+7. Deleting the dead and stranded files never takes away a file that a remaining build embeds,
+   within the limits that README.md gives.
 
 ## Other rules
 - A tag that Go sets by itself, such as `cgo` or `go1.21`, is never guessed. A file that hangs on
@@ -50,6 +55,14 @@
   The same goes for the name at the end of any link that isn't itself named .go.
 - Links in a skipped folder get no line, but spare files as the others do, since Go can import a
   package from there.
+- A file only embeds if it imports "embed", or isn't valid Go up to the end of its imports. One
+  that's dead by its own conditions embeds nothing, even if it's spared. A link embeds from its own
+  folder.
+- An embedded folder leaves out what Go does: links, other modules, names that a module can't have,
+  and without `all:`, names that begin with `.` or `_`. A go.mod that's a link isn't followed, so
+  the files beside it are spared.
+- A link that a pattern names is spared, and so is its file, since GODEBUG can make Go follow it.
+- If several files embed one, its explanation names the first in the report's order.
 - A file or a subfolder that can't be read is undecided, and the run goes on. That includes a
   subfolder that's skipped, or in one that is, since it may hold links.
 - Paths begin with the source folder as it was given.

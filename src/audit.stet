@@ -3,8 +3,10 @@ import file_details
 import io
 import system
 import ./condition { Condition }
+import ./embeds { Embeds }
 import ./explain
 import ./findings { Finding, Status, base_name }
+import ./go_syntax { GoSyntax }
 import ./links
 import ./needs { Needs }
 import ./platforms { Platform }
@@ -75,8 +77,13 @@ fn advise(name: Str, file: Needs, question: Question) -> Finding {
 }
 
 fn examine_source(name: Str, source: [u8], question: Question) -> Finding {
-  file = Needs.of(base_name(name), source) catch e { return undecided(name, e.message()) }
-  advise(name, file, question)
+  finding = advise(name, Needs.of(base_name(name), source), question) catch e {
+    undecided(name, e.message())
+  }
+
+  // Most files never mention embed, and needn't be sent to Go again.
+  if finding.status == :dead or not source.contains("embed") { return finding }
+  Finding { ..finding, embed_patterns: GoSyntax.embed_patterns(source) }
 }
 
 // Go judges a symbolic link by the link's own name, and the contents that it leads to.
@@ -182,6 +189,14 @@ pub fn audit(folder: Path, question: Question) -> List<Finding> {
     }
   }
 
+  // No advice is to delete a file that's found to be embedded by any of those that were examined.
+  claim if succeeds {
+    any Embeds.of(embedders, _) returned found {
+      (every examine_file(_, _) returned examined { embedders.has(examined) })
+        and every finding in result { not found.forbids(finding) }
+    }
+  }
+
   claim before examine_file(entry, asked) {
     identical(asked, question)
       and any io.walk(top, _, _) returned entries { top == folder and entries.has(entry) }
@@ -218,8 +233,20 @@ pub fn audit(folder: Path, question: Question) -> List<Finding> {
     }
   }
 
-  links.spare_namesakes(edit findings)  // This comes first, since a namesake may be a link itself.
+  // Links are followed last, since what's spared before that may be a link itself.
+  Embeds.of(findings, entries).spare(edit findings)
+  links.spare_namesakes(edit findings)
+  prove every examine_file(_, _) returned examined {
+    findings.any(finding => finding.is_same_or_spared(examined))
+  }
+
   links.spare_linked(edit findings)
+  prove every examine_file(_, _) returned link {
+    every finding in findings {
+      if link.needs(finding) { not finding.is_deletable() }
+    }
+  }
+
   findings.retain(finding => not finding.is_link or is_reported(finding.name))
   findings.sort_by(finding => finding.name[..])
   findings

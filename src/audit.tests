@@ -190,3 +190,78 @@ test "the advice breaks no chain of links that Go compiles" (links: [Link?; 4]) 
     expect not finding.name.ends_with(".txt")
   }
 }
+
+// Writes a file below src that has one //go:embed line.
+fn write_embedder(name: Str, patterns: Str, top: Str = "package p\nimport \"embed\"") {
+  Fs.files["src/{name}"] = copy "{top}\n//go:embed {patterns}\nvar files embed.FS".bytes
+}
+
+fn said_of(name: Str) -> Text {
+  finding = findings().first_where(finding => finding.name == name) else return "nothing"
+  if finding.status == :undecided { finding.explanation } else { finding.status.name }
+}
+
+test "the first embedder in the report is named, whichever pattern is closest" {
+  write_embedder("z.go", "sub/b_windows.go")
+  expect said_of("sub/b_windows.go") == "z.go embeds it"
+  write_embedder("sub/c.go", "*.go")
+  expect said_of("sub/b_windows.go") == "sub/c.go embeds it"
+  write_embedder("sub.go", each("sub", "all:sub", "sub/b_windows.go"))
+  expect said_of("sub/b_windows.go") == "sub.go embeds it"
+}
+
+test "a dead file spares nothing that it embeds, even if it's spared itself" {
+  write_embedder("a_plan9.go", "sub")
+  write_embedder("main.go", "a_plan9.go")
+  expect statuses() == ["a_plan9.go undecided", "main.go live", "sub/b_windows.go stranded"]
+}
+
+test "an undecided embedder counts, whatever left it in doubt" {
+  top = each(
+    "//go:build cgo\npackage p\nimport \"embed\"",
+    "//go:build a\n//go:build b\npackage p\nimport \"embed\"",
+    "package p\nimport (\"C\"; \"embed\")",
+    "pakage p\nimport \"embed\"",
+  )
+  write_embedder("x_test.go", "a_plan9.go", top)
+  expect said_of("a_plan9.go") == "x_test.go embeds it"
+}
+
+test "an embedder that can't be read spares nothing" {
+  write_embedder("main.go", "a_plan9.go")
+  file_details.chmod("src/main.go", 0)
+  expect said_of("a_plan9.go") == "dead"
+}
+
+test "a link embeds from its own folder" {
+  write_embedder("c_plan9.go", "*_windows.go a_plan9.go")
+  file_details.make_symlink("../c_plan9.go", "src/sub/x.go")
+  expect said_of("sub/b_windows.go") == "sub/x.go embeds it"
+  expect said_of("a_plan9.go") == "dead"
+}
+
+test "a link that a pattern names is spared with its file, since Go can be told to follow it" {
+  file_details.make_symlink("../a_plan9.go", "src/sub/x_aix.go")
+  write_embedder("main.go", "sub/x*")
+  expect said_of("sub/x_aix.go") == "main.go embeds it"
+  expect said_of("a_plan9.go") == "the link sub/x_aix.go leads to the same file, and isn't dead"
+}
+
+test "a go.mod that leads nowhere doesn't begin another module" {
+  file_details.make_symlink("nowhere", "src/sub/go.mod")
+  write_embedder("main.go", "sub")
+  expect said_of("sub/b_windows.go") == "main.go embeds it"
+}
+
+test "the embedder's own folder isn't read as a pattern" {
+  Fs.files["src/[s]ub/b_windows.go"] = copy "package p".bytes
+  write_embedder("[s]ub/main.go", "b_*")
+  expect said_of("[s]ub/b_windows.go") == "[s]ub/main.go embeds it"
+  expect said_of("sub/b_windows.go") == "stranded"
+}
+
+test "the run goes on past a pattern that Go refuses" {
+  refused = each("[", "\\", "\"\"", ".", "..", "/", "all:", "../src/x", "missing", `"\xff"`)
+  write_embedder("main.go", "{refused} a_plan9.go \"unclosed")
+  expect statuses() == ["a_plan9.go undecided", "main.go live", "sub/b_windows.go stranded"]
+}

@@ -22,7 +22,8 @@ pub data Finding {
   explanation: Text,
   file: FileId? = none,
   is_link: Bool = false,
-  lost_target: Text? = none,  // the last name in a link that wasn't followed
+  lost_target: Text? = none,        // the last name in a link that wasn't followed
+  embed_patterns: List<Text> = [],  // from its //go:embed lines, unless it's dead by its conditions
 }
 
 pub fn Finding.is_deletable(self) -> Bool { @status is :dead | :stranded }
@@ -36,6 +37,11 @@ pub spec fn Finding.is_same_or_spared(self, was: Finding) -> Bool {
   self == was
     or (was.status is :dead | :stranded
       and self == Finding { ..was, status: :undecided, explanation: @explanation })
+}
+
+// Whether the findings are as they were, except that some dead or stranded ones are now undecided.
+pub spec fn only_spares(was: [Finding], now: [Finding]) -> Bool {
+  now.size == was.size and every at in 0..now.size { now[at].is_same_or_spared(was[at]) }
 }
 
 // Whether this is a link that Go may compile, which deleting the other would break.

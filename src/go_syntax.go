@@ -5,12 +5,17 @@ import (
 	"context"
 	"errors"
 	"fmt"
+	"go/ast"
 	"go/build/constraint"
 	"go/parser"
+	"go/scanner"
 	"go/token"
+	"path"
+	"slices"
 	"strconv"
 	"strings"
 	"unicode"
+	"unicode/utf8"
 )
 
 func Classify(line string) LineKind {
@@ -90,11 +95,74 @@ func ParsePreamble(_ context.Context, source []byte) (Preamble, error) {
 	if err != nil {
 		return Preamble{}, errors.New(strings.ToValidUTF8(err.Error(), "?"))
 	}
-	preamble := Preamble{PackageName: file.Name.Name}
-	for _, spec := range file.Imports {
-		if path, _ := strconv.Unquote(spec.Path.Value); path == "C" {
-			preamble.ImportsC = true
+	return Preamble{PackageName: file.Name.Name, ImportsC: imports(file, "C")}, nil
+}
+
+func imports(file *ast.File, wanted string) bool {
+	return slices.ContainsFunc(file.Imports, func(spec *ast.ImportSpec) bool {
+		imported, _ := strconv.Unquote(spec.Path.Value)
+		return imported == wanted
+	})
+}
+
+func EmbedPatterns(source []byte) []string {
+	files := token.NewFileSet()
+	file, err := parser.ParseFile(files, "", source, parser.ImportsOnly)
+	if err == nil && !imports(file, "embed") {
+		return nil
+	}
+
+	var patterns []string
+	var tokens scanner.Scanner
+	tokens.Init(files.AddFile("", -1, len(source)), source, nil, scanner.ScanComments)
+	for {
+		_, kind, text := tokens.Scan()
+		if kind == token.EOF {
+			return patterns
+		}
+		if kind == token.COMMENT {
+			patterns = append(patterns, patternsIn(text)...)
 		}
 	}
-	return preamble, nil
+}
+
+// patternsIn reads a comment as ast.ParseDirective does, which only came with Go 1.26. If a quote
+// is malformed, it keeps the patterns before it.
+func patternsIn(comment string) (patterns []string) {
+	directive, rest := cutWord(comment)
+	if directive != "//go:embed" {
+		return nil
+	}
+	for rest != "" {
+		pattern, after := cutWord(rest)
+		if rest[0] == '"' || rest[0] == '`' {
+			quoted, err := strconv.QuotedPrefix(rest)
+			if err != nil {
+				break
+			}
+			pattern, _ = strconv.Unquote(quoted)
+			after = strings.TrimLeftFunc(rest[len(quoted):], unicode.IsSpace)
+		}
+		if utf8.ValidString(pattern) { // Go refuses any other.
+			patterns = append(patterns, pattern)
+		}
+		rest = after
+	}
+	return patterns
+}
+
+// cutWord returns what's before the first run of spaces, and what's after it.
+func cutWord(text string) (word, rest string) {
+	end := strings.IndexFunc(text, unicode.IsSpace)
+	if end < 0 {
+		return text, ""
+	}
+	return text[:end], strings.TrimLeftFunc(text[end:], unicode.IsSpace)
+}
+
+func MatchingNames(pattern string, names []string) []string {
+	return slices.DeleteFunc(names, func(name string) bool {
+		isMatch, _ := path.Match(pattern, name)
+		return !isMatch
+	})
 }

@@ -17,4 +17,11 @@ pub port GoSyntax {
 
   // Fails unless the file is valid Go up to the end of its imports.
   parse_preamble(source: [u8]) readonly within 30s -> ok(Preamble) | failed(glue.LibraryError)
+
+  // Returns the patterns on a file's //go:embed lines, without their quotes. There are none if the
+  // file is known not to import "embed".
+  embed_patterns(source: [u8]) readonly -> List<Text>
+
+  // Returns the names that match a pattern which has no slash. A malformed one matches none.
+  matching_names(pattern: Str, names: [Text]) readonly -> List<Text>
 }

@@ -1,10 +1,5 @@
 // Withdraws the advice to delete a file, if Go may compile it through a symbolic link.
-import ./findings { FileId, Finding, base_name }
-
-// Whether the findings are as they were, except that some dead or stranded ones are now undecided.
-spec fn only_spares(was: [Finding], now: [Finding]) -> Bool {
-  now.size == was.size and every at in 0..now.size { now[at].is_same_or_spared(was[at]) }
-}
+import ./findings { FileId, Finding, base_name, only_spares }
 
 // A link that leaves the source folder can't be followed, but Go may follow it back in, and then
 // through links of any name.

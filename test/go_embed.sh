@@ -5,7 +5,7 @@ set -eu
 command -v go > /dev/null || { echo "go isn't installed" > "$SKIP_FILE"; exit 0; }
 export LC_ALL=C GOCACHE="$PWD/cache" GOFLAGS= GOTOOLCHAIN=local GOPROXY=off GODEBUG=
 
-# Every package gets these. The ones below odd/ are passed over when Go embeds a whole folder.
+# Every package gets these. Go passes over most of those below odd/, when it embeds that folder.
 cat > paths <<'END'
 a.go
 _b.go
@@ -27,6 +27,9 @@ odd/Aux.d/a.go
 odd/x:y/a.go
 odd/x€/a.go
 odd/dot./a.go
+odd/lpt1/a.go
+odd/com10/a.go
+odd/!#$%&()+,-=@^_{}~/a.go
 END
 
 mkdir files src
