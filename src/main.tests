@@ -195,6 +195,49 @@ test "any embedder counts that isn't dead, but no string or block comment does" 
   ]
 }
 
+fn tagged(constraint: Str) -> Text { "//go:build {constraint}\n\npackage p\n" }
+
+test "a feature that the * row implies only reaches its own architecture" with scenarios {
+  run = run_on("* | | go1.26 amd64.v3 |\nserver | linux/amd64 | |\narm | linux/arm64 | |\n", [
+    ("fast.go", tagged("amd64.v3")),
+    ("slow.go", tagged("!amd64.v3")),
+    ("x_arm64.go", tagged("amd64.v3")),
+  ])
+  expect run.exit_code == 0
+  expect run.stdout.lines() == [
+    "live\tsrc/fast.go\tserver (linux/amd64) with no custom tags",
+    "live\tsrc/slow.go\tarm (linux/arm64) with no custom tags",
+    "dead\tsrc/x_arm64.go\tits name needs arm64; its constraint needs amd64.v3; "
+      + "on server, arm64 is off; on arm, amd64.v3 is off",
+  ]
+}
+
+test "a custom feature in the * row only reaches its own architecture, if any" with scenarios {
+  rows = """
+    *      |             | go1.26      | amd64.v3 riscv64.rva22u64
+    arm    | linux/arm64 |             |
+    server | linux/amd64 | !arm64.v9.0 |
+    """
+  run = run_on(rows, [
+    ("fast.go", tagged("amd64.v3")),
+    ("slow.go", tagged("!amd64.v3")),
+    ("vector.go", tagged("riscv64.rva22u64")),
+  ])
+  expect run.exit_code == 0
+  expect run.stdout.lines() == [
+    "live\tsrc/fast.go\tserver (linux/amd64) with amd64.v3",
+    "live\tsrc/slow.go\tarm (linux/arm64) with no custom tags",
+    "dead\tsrc/vector.go\tits constraint needs riscv64.rva22u64; "
+      + "on every platform, riscv64.rva22u64 is off",
+  ]
+}
+
+test "a row can't have another architecture's feature" with scenarios {
+  tags = each("go1.26 | amd64.v3", "amd64.v3 |")
+  expect run_on(server_row + "arm | linux/arm64 | {tags}\n", [("a.go", "package p\n")])
+    == refusal("table: line 2: amd64.v3 is a feature of another GOARCH")
+}
+
 // From here on, what the command prints for a generated table is compared with go/build.
 
 table Target | goos: Str | goarch: Str {
