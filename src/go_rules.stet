@@ -31,6 +31,18 @@ pub spec fn is_up_to_go(tag: Text, architecture: Text) -> Bool {
     or tag.starts_with(architecture + ".")  // GOAMD64, GOARM and the like
 }
 
+// Whether the tag begins with another GOARCH and a dot, as amd64.v3 does for arm64.
+pub spec fn is_foreign_feature(tag: Text, architecture: Text) -> Bool {
+  tag.cut('.') is (owner, some(_)) and is_architecture(owner) and owner != architecture
+}
+
+spec fn is_architecture(name: [u8]) -> Bool {
+  name is "386" | "amd64" | "amd64p32" | "arm" | "armbe" | "arm64" | "arm64be" | "loong64"
+    or name is "mips" | "mipsle" | "mips64" | "mips64le" | "mips64p32" | "mips64p32le"
+    or name is "ppc" | "ppc64" | "ppc64le" | "riscv" | "riscv64" | "s390" | "s390x"
+    or name is "sparc" | "sparc64" | "wasm"
+}
+
 // The N of a tag that's spelled just as Go writes go1.N.
 pub spec fn release(tag: [u8]) -> Int? {
   if not tag.starts_with("go1.") { return none }

@@ -4,6 +4,7 @@
 //
 // A slip in the table could get live files deleted, so anything doubtful is refused.
 import unicode
+import ./go_rules
 import ./go_targets
 import ./platforms { Platform, Setting }
 import ./table_rules {
@@ -237,6 +238,15 @@ fn Reader.add_row(edit self, row: Str) {
 pub fn parse(text: Str) -> List<Platform> {
   // With no platforms, every file would be dead.
   claim if succeeds { result.size > 0 }
+
+  // Whatever the table says, no build has a feature of another architecture.
+  claim if succeeds {
+    every platform in result {
+      every tag: Text {
+        if go_rules.is_foreign_feature(tag, platform.architecture) { platform.setting(tag) is :off }
+      }
+    }
+  }
 
   // No row is lost or misread.
   claim if succeeds {

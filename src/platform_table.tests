@@ -114,3 +114,51 @@ test "a table is read whole or refused, however its lines end" (lines: List<Line
 
   expect platforms.map(platform => platform.name) == names
 }
+
+// Some of these names begin with another.
+table Architecture | goarch: Str {
+  intel            | "386"
+  arm              | "arm"
+  arm64            | "arm64"
+  ppc64            | "ppc64"
+  ppc64le          | "ppc64le"
+}
+
+data Feature { owner: Architecture, setting: Setting }
+
+// Returns a row's last two columns.
+fn columns(feature: Feature?) -> Text {
+  Feature { owner, setting } = feature else return "|"
+  match setting {
+    :on => "{owner.goarch}.v1.0 |"
+    :off => "!{owner.goarch}.v1.0 |"
+    :custom => "| {owner.goarch}.v1.0"
+    :unstated => "|"
+  }
+}
+
+test "a feature is as listed for its own architecture, and off for the others" (
+  shared: Feature?,
+  own: Feature?,
+  target: Architecture,
+) {
+  text = "* | | {columns(shared)}\nonly | linux/{target.goarch} | {columns(own)}"
+  if own is some(feature) and feature.owner != target and feature.setting is :on | :custom {
+    expect refusal(text) == "line 2: {feature.owner.goarch}.v1.0 is a feature of another GOARCH"
+    return
+  }
+
+  listed = [own, shared]
+    .filter_map(feature => feature)
+    .first_where(feature => feature.owner == target and feature.setting != :unstated)
+  for owner in Architecture.all {
+    expected: Setting = if owner == target { listed?.setting else :unstated } else { :off }
+    expect parse(text)[0].setting("{owner.goarch}.v1.0") == expected
+  }
+}
+
+test "a tag with a dot isn't a feature unless it begins with a GOARCH" {
+  tag = each("goexperiment.arenas", "amd64x.v3", "x.amd64.v3", "AMD64.v3", "amd64_v3", ".amd64")
+  expect parse("* | | {tag} |\narm | linux/arm64 | |")[0].setting(tag) == :on
+  expect parse("arm | linux/arm64 | | {tag}")[0].setting(tag) == :custom
+}
