@@ -7,8 +7,6 @@
   isn't seen, and a file that only it embeds can be called dead. README.md gives this as a limit.
 - **Should a pattern match a name in another case?** It doesn't, as on Linux. On a disk that ignores
   case, Go finds tmpl/a.go by `//go:embed Tmpl/a.go`, and that file isn't spared.
-- **Should a feature such as `amd64.v3` in the `*` row only reach its own GOARCH?** It reaches every
-  row, so a fallback that needs `!amd64.v3` is dead even if there's an arm64 row.
 - **Should a path that isn't safe to print be escaped?** Its control characters, direction marks and
   invalid bytes print as U+FFFD, so a dead file's line could name another file that's spelled that way.
 
@@ -25,6 +23,7 @@
    is read outside the paths that the program is given, even to follow a link.
 7. Deleting the dead and stranded files never takes away a file that a remaining build embeds,
    within the limits that README.md gives.
+8. A feature is never on for another architecture.
 
 ## Other rules
 - A tag that Go sets by itself, such as `cgo` or `go1.21`, is never guessed. A file that hangs on

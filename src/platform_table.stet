@@ -22,6 +22,7 @@ pub type Problem =
   | bad_release(Text)
   | conflicting_tag(Text)
   | set_by_target(Text)
+  | foreign_feature(Text)
   | implied_only(Text)
 
 pub type TableError = no_platforms | bad_row(line_number: Int, Problem)
@@ -38,6 +39,7 @@ fn Problem.message(self) -> Text {
     :bad_release(word) => "'{word}' looks like a release, which has to be written as go1.N"
     :conflicting_tag(tag) => "{tag} is listed in two ways"
     :set_by_target(tag) => "{tag} is always on for this GOOS/GOARCH"
+    :foreign_feature(tag) => "{tag} is a feature of another GOARCH"
     :implied_only(tag) => "{tag} can only be implied, so give each release or compiler a row"
   }
 }
@@ -159,7 +161,11 @@ fn parse_platform(name: Str, target: Str, own: Tags, shared: Tags) -> Platform {
 
   claim if succeeds {
     every tag: Text {
-      result.listed.get(tag) == (own.listed.get(tag) else shared.listed.get(tag))
+      if go_rules.is_foreign_feature(tag, result.architecture) {
+        result.listed.get(tag) == own.listed.get(tag) and result.setting(tag) is :off
+      } else {
+        result.listed.get(tag) == (own.listed.get(tag) else shared.listed.get(tag))
+      }
     }
   }
 
@@ -170,14 +176,22 @@ fn parse_platform(name: Str, target: Str, own: Tags, shared: Tags) -> Platform {
     fail Problem.bad_target(target)
   }
 
+  for tag, setting in own.listed {
+    if setting != :off and go_targets.is_foreign_feature(tag, architecture) {
+      fail Problem.foreign_feature(tag)
+    }
+  }
+
   var listed = shared.listed
+  listed.retain((tag, _) => not go_targets.is_foreign_feature(tag, architecture))
+  spec inherited = listed
   for tag, setting in own.listed {
     invariant every other: Text {
       listed.get(other)
         == if own.listed.has(other) and not _rest.has(other) {
           own.listed.get(other)
         } else {
-          shared.listed.get(other)
+          inherited.get(other)
         }
     }
 
@@ -194,6 +208,12 @@ fn parse_platform(name: Str, target: Str, own: Tags, shared: Tags) -> Platform {
 
   for tag, setting in platform.listed {
     if platform.setting(tag) != setting { fail Problem.set_by_target(tag) }
+  }
+
+  prove every tag: Text {
+    if go_rules.is_foreign_feature(tag, architecture) { platform.setting(tag) is :off }
+  } by {
+    go_targets.go_never_sets_foreign_feature(tag, system, architecture)
   }
 
   platform

@@ -50,15 +50,16 @@ spec fn mentions(row: [u8], tag: Text) -> Bool {
   says(row, tag, :on) or says(row, tag, :off) or says(row, tag, :custom)
 }
 
-// Whether the platform is just what its row says, with the * row filling in the rest, and
-// nothing that they say about a tag is overruled.
+// Whether the platform is just what its row says, with the * row filling in all the rest but other
+// architectures' features, and nothing that they say about a tag is overruled.
 pub spec fn describes(row: [u8], shared: [u8], platform: Platform) -> Bool {
   cell(row, 0) == platform.name
     and cell(row, 1) == platform.system + "/" + platform.architecture
     and (every tag: Text {
+      is_own = mentions(row, tag) or go_rules.is_foreign_feature(tag, platform.architecture)
       every setting: Setting {
         (platform.listed.get(tag) == setting)
-          == says(if mentions(row, tag) { row } else { shared }, tag, setting)
+          == says(if is_own { row } else { shared }, tag, setting)
       }
     })
     and (every tag, setting in platform.listed { platform.setting(tag) == setting })
