@@ -238,6 +238,20 @@ test "a row can't have another architecture's feature" with scenarios {
     == refusal("table: line 2: amd64.v3 is a feature of another GOARCH")
 }
 
+test "a dead line never spells a live file's name" with scenarios {
+  run = run_on(server_row, [
+    ("a\tb.go", tagged("plan9")),
+    ("a\u{fffd}b.go", "package p\n"),
+    ("c\u{fffd}_plan9.go", "package p\n"),
+  ])
+  expect run.exit_code == 1
+  expect run.stdout.lines() == [
+    "undecided\tsrc/a\u{fffd}b.go\tits path can't be printed exactly",
+    "live\tsrc/a\u{fffd}b.go\tserver (linux/amd64) with no custom tags",
+    "dead\tsrc/c\u{fffd}_plan9.go\tits name needs plan9; on server, plan9 is off",
+  ]
+}
+
 // From here on, what the command prints for a generated table is compared with go/build.
 
 table Target | goos: Str | goarch: Str {
