@@ -64,6 +64,7 @@ pub fn Finding.line(self, folder: Str) -> Text {
       + "\t"
       + printf.replace_control_chars(@explanation)
       + "\n"
+  claim if @is_printed_exactly(folder) { printf.replace_control_chars(full_path) == full_path }
   claim result.bytes.count_of('\n') == 1 and result.bytes.count_of('\t') == 2
 
   path = if folder.ends_with("/") { folder + @name } else { "{folder}/{@name}" }
@@ -71,6 +72,11 @@ pub fn Finding.line(self, folder: Str) -> Text {
       .map(cell => printf.replace_control_chars(cell))
       .join("\t")
     + "\n"
+}
+
+// Whether the path on the finding's line is its own, with nothing replaced.
+pub spec fn Finding.is_printed_exactly(self, folder: Str) -> Bool {
+  every char in folder.chars.remaining() + @name.chars.remaining() { not char.is_unsafe_to_print() }
 }
 
 pub fn base_name(name: Str) -> Str {

@@ -113,6 +113,13 @@ fn main() -> u8 {
   claim if result <= 1 { print_findings returned _ or cli.read<Options> failed _ }
   claim print_findings.calls.size <= 1
 
+  // People delete by the path on a dead or a stranded line, so it has to be that file's.
+  claim before print_findings(printed, shown) {
+    every finding in printed {
+      if finding.is_deletable() { finding.is_printed_exactly(shown) }
+    }
+  }
+
   // What's printed is the audit of the folder, the table and the drops on the command line.
   claim before print_findings(printed, shown) {
     any cli.read<Options>(_, _, _, _, _) returned options {
