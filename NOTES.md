@@ -7,8 +7,6 @@
   isn't seen, and a file that only it embeds can be called dead. README.md gives this as a limit.
 - **Should a pattern match a name in another case?** It doesn't, as on Linux. On a disk that ignores
   case, Go finds tmpl/a.go by `//go:embed Tmpl/a.go`, and that file isn't spared.
-- **Should a path that isn't safe to print be escaped?** Its control characters, direction marks and
-  invalid bytes print as U+FFFD, so a dead file's line could name another file that's spelled that way.
 
 ## Rules that must always hold
 1. A file is never called dead while some supported platform, with some choice of its custom tags,
@@ -24,6 +22,7 @@
 7. Deleting the dead and stranded files never takes away a file that a remaining build embeds,
    within the limits that README.md gives.
 8. A feature is never on for another architecture.
+9. The path on a dead or stranded line is exactly that file's path.
 
 ## Other rules
 - A tag that Go sets by itself, such as `cgo` or `go1.21`, is never guessed. A file that hangs on
@@ -64,4 +63,6 @@
 - If several files embed one, its explanation names the first in the report's order.
 - A file or a subfolder that can't be read is undecided, and the run goes on. That includes a
   subfolder that's skipped, or in one that is, since it may hold links.
-- Paths begin with the source folder as it was given.
+- Paths begin with the source folder as it was given. If that can't be printed exactly, no file is
+  dead or stranded.
+- If a file has several reasons to be spared, its explanation gives just one.

@@ -5,7 +5,7 @@ import system
 import ./condition { Condition }
 import ./embeds { Embeds }
 import ./explain
-import ./findings { Finding, Status, base_name }
+import ./findings { Finding, Status, base_name, only_spares }
 import ./go_syntax { GoSyntax }
 import ./links
 import ./needs { Needs }
@@ -26,6 +26,9 @@ fn is_in_skipped_folder(name: Str) -> Bool {
 
 // Whether a file or a link gets a line in the report.
 fn is_reported(name: Str) -> Bool { name.ends_with(".go") and not is_in_skipped_folder(name) }
+
+// Some links are only examined for the sake of the files that they lead to.
+fn has_line(finding: Finding) -> Bool { not finding.is_link or is_reported(finding.name) }
 
 fn undecided(name: Str, explanation: Str) -> Finding {
   Finding { name, status: :undecided, explanation }
@@ -146,8 +149,27 @@ spec fn is_examined(finding: Finding) -> Bool {
     or any examine_file(_, _) returned examined { examined == finding }
 }
 
-// Returns the findings in order of name. Fails only if the folder itself can't be read.
-pub fn audit(folder: Path, question: Question) -> List<Finding> {
+fn is_printable(text: Str) -> Bool { text.chars.all(char => not char.is_unsafe_to_print()) }
+
+// A path that's printed with U+FFFD in it may spell the name of another file.
+fn spare_misprinted(edit findings: List<Finding>, shown_folder: Str) {
+  claim only_spares(old findings, findings)
+  claim every finding in findings {
+    if finding.is_deletable() and has_line(finding) { finding.is_printed_exactly(shown_folder) }
+  }
+
+  for edit finding in findings {
+    if finding.is_deletable()
+        and has_line(finding)
+        and not (is_printable(shown_folder) and is_printable(finding.name)) {
+      finding.spare("its path can't be printed exactly")
+    }
+  }
+}
+
+// Returns the findings in order of name, for a report whose paths begin with `shown_folder`. Fails
+// only if the folder itself can't be read.
+pub fn audit(folder: Path, shown_folder: Str, question: Question) -> List<Finding> {
   // All advice comes unchanged from examining that file in this folder, with this question.
   claim if succeeds {
     every finding in result { is_examined(finding) }
@@ -197,6 +219,12 @@ pub fn audit(folder: Path, question: Question) -> List<Finding> {
     }
   }
 
+  claim if succeeds {
+    every finding in result {
+      if finding.is_deletable() { finding.is_printed_exactly(shown_folder) }
+    }
+  }
+
   claim before examine_file(entry, asked) {
     identical(asked, question)
       and any io.walk(top, _, _) returned entries { top == folder and entries.has(entry) }
@@ -235,6 +263,7 @@ pub fn audit(folder: Path, question: Question) -> List<Finding> {
 
   // Links are followed last, since what's spared before that may be a link itself.
   Embeds.of(findings, entries).spare(edit findings)
+  spare_misprinted(edit findings, shown_folder)
   links.spare_namesakes(edit findings)
   prove every examine_file(_, _) returned examined {
     findings.any(finding => finding.is_same_or_spared(examined))
@@ -247,7 +276,7 @@ pub fn audit(folder: Path, question: Question) -> List<Finding> {
     }
   }
 
-  findings.retain(finding => not finding.is_link or is_reported(finding.name))
+  findings.retain(has_line)
   findings.sort_by(finding => finding.name[..])
   findings
 }

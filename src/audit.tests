@@ -16,7 +16,7 @@ with Fs, Disk, FileInfo, FileControl = disk_with_sources()
 // Audits src for Linux, with Windows dropped.
 fn findings() -> List<Finding> {
   all = platform_table.parse("linux | linux/amd64 | |\nwindows | windows/amd64 | |")
-  audit("src", Question { kept: copy all[..1], dropped: copy all[1..], max_steps: 100 })
+  audit("src", "src", Question { kept: copy all[..1], dropped: copy all[1..], max_steps: 100 })
 }
 
 fn lines() -> List<Text> { findings().map(finding => finding.line("src")) }
@@ -264,4 +264,16 @@ test "the run goes on past a pattern that Go refuses" {
   refused = each("[", "\\", "\"\"", ".", "..", "/", "all:", "../src/x", "missing", `"\xff"`)
   write_embedder("main.go", "{refused} a_plan9.go \"unclosed")
   expect statuses() == ["a_plan9.go undecided", "main.go live", "sub/b_windows.go stranded"]
+}
+
+test "a link that's kept for its unprintable name keeps its file too" {
+  file_details.make_symlink("a_plan9.go", "src/x\t_aix.go")
+  expect said_of("x\t_aix.go") == "its path can't be printed exactly"
+  expect said_of("a_plan9.go") == "the link x\t_aix.go leads to the same file, and isn't dead"
+}
+
+test "an unprintable name doesn't matter in a link that gets no line" {
+  io.make_folders("src/_impl")
+  file_details.make_symlink("../a_plan9.go", "src/_impl/x\t_aix.go")
+  expect said_of("a_plan9.go") == "dead"
 }

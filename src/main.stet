@@ -123,7 +123,7 @@ fn main() -> u8 {
   // What's printed is the audit of the folder, the table and the drops on the command line.
   claim before print_findings(printed, shown) {
     any cli.read<Options>(_, _, _, _, _) returned options {
-      shown == options.source.text() and any audit.audit(folder, question) returned findings {
+      shown == options.source.text() and any audit.audit(folder, _, question) returned findings {
         folder == options.source.path()
           and findings == printed
           and any read_question(given) returned asked {
@@ -135,7 +135,7 @@ fn main() -> u8 {
 
   options = cli.read<Options>("unbuilt") catch e { return cli.report(e) }
   question = read_question(options) catch e { return report_error(2, e.message) }
-  findings = audit.audit(options.source.path(), question) catch e {
+  findings = audit.audit(options.source.path(), options.source.text(), question) catch e {
     return report_error(2, e.unquoted())
   }
 

@@ -8,9 +8,9 @@ printf 'linux | linux/amd64 | |\nwindows | windows/amd64 | |\n' > table
 # Takes the source folder, and a path below it with no ending.
 check() {
   mkdir -p "$(dirname "$1/$2")"
-  for ending in _plan9.go _windows.go; do echo 'package p' > "$1/$2$ending"; done
+  for tag in plan9 windows; do printf '//go:build %s\npackage p\n' $tag > "$1/$2-$tag.go"; done
   "$PROGRAM" "$1" table --drop windows > report 2> summary || test $? = 1
-  printf '%s\n' "$1/$2_plan9.go" "$1/$2_windows.go" > paths
+  printf '%s\n' "$1/$2-plan9.go" "$1/$2-windows.go" > paths
   if cut -f 2 report | cmp -s - paths; then
     test "$(cut -f 1 report | tr '\n' ' ')" = 'dead stranded '
   else
