@@ -252,6 +252,28 @@ test "a dead line never spells a live file's name" with scenarios {
   ]
 }
 
+test "files tagged generate or tools are dead, with a caution" with scenarios {
+  run = run_on(server_row, [
+    ("all.go", tagged("tools || generate || ignore")),
+    ("gen.go", tagged("generate")),
+    ("plain.go", tagged("!tools")),
+    ("tools.go", "// +build tools\n\npackage p\n"),
+  ])
+  expect run.exit_code == 0
+  expect run.stdout.lines() == [
+    "dead\tsrc/all.go\tits constraint needs tools || generate || ignore; "
+      + "on server, tools, generate, ignore are off; "
+      + "CAUTION: files tagged ignore are often run by name, as by go generate; "
+      + "CAUTION: go generate reads files tagged generate; "
+      + "CAUTION: files tagged tools keep modules in go.mod",
+    "dead\tsrc/gen.go\tits constraint needs generate; on server, generate is off; "
+      + "CAUTION: go generate reads files tagged generate",
+    "live\tsrc/plain.go\tserver (linux/amd64) with no custom tags",
+    "dead\tsrc/tools.go\tits constraint needs tools; on server, tools is off; "
+      + "CAUTION: files tagged tools keep modules in go.mod",
+  ]
+}
+
 // From here on, what the command prints for a generated table is compared with go/build.
 
 table Target | goos: Str | goarch: Str {
