@@ -71,3 +71,35 @@ test "an example names every tag that it needs" {
   expect example_text(Example { platform, switched_on: tags.reversed() })
     == "linux (linux/amd64) with {tags.join(",")}"
 }
+
+table Place  | pattern: Str {
+  alone      | "TAG"
+  negated    | "!TAG && plan9"
+  on_windows | "windows || TAG"
+  live       | "linux || TAG"
+  in_doubt   | "race || TAG"
+}
+
+// Returns the cautions at the end of an explanation, when `tags` stands in that place.
+fn cautions_for(tags: Str, place: Place, name: Str, drop: Size) -> Text {
+  explanation = said(place.pattern.replace("TAG", tags), name, drop)
+  explanation.cut_text("; CAUTION: ").1 else ""
+}
+
+test "generate and tools get a caution just where ignore does" {
+  (place, name, drop) = (each(Place.all), each("a.go", "_a.go", "a_plan9.go"), each(0..4))
+  ignore = cautions_for("ignore", place, name, drop)
+  (generate, tools) =
+    ("go generate reads files tagged generate", "files tagged tools keep modules in go.mod")
+  for (tags, expected) in [
+    ("generate", generate),
+    ("tools", tools),
+    (
+      "(tools || ignore || generate || tools)",
+      [ignore[..], generate, tools].join("; CAUTION: ")[..],
+    ),
+    ("(tool || generated)", ""),
+  ] {
+    expect cautions_for(tags, place, name, drop) == if ignore.is_empty() { "" } else { expected }
+  }
+}
