@@ -1,8 +1,6 @@
 # Notes
 
 ## Open questions about the spec
-- **Is a file dead if it's needed but never compiled?** It is, with no warning, though `go generate`
-  reads those tagged `generate`, and one tagged `tools` keeps a module in go.mod.
 - **Does an embedder count if it's above the source folder?** The program may not read it, so it
   isn't seen, and a file that only it embeds can be called dead. README.md gives this as a limit.
 - **Should a pattern match a name in another case?** It doesn't, as on Linux. On a disk that ignores
@@ -27,7 +25,9 @@
 ## Other rules
 - A tag that Go sets by itself, such as `cgo` or `go1.21`, is never guessed. A file that hangs on
   one is undecided until the table says.
-- A file tagged `ignore` is dead, with a caution, since it may be a generator that's run by name.
+- A file tagged `ignore`, `generate` or `tools` is dead or stranded like any other, with a caution
+  for each of those tags that its constraint mentions, in that order. There's none if Go ignores its
+  name or its package, or if no platform is left.
 - A file that imports "C" needs `cgo`.
 - Every row gets Go 1.26's rules for filenames and headers, whatever its release.
 - Links that are outside the source folder, or in a folder that can't be read, aren't seen.

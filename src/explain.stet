@@ -58,6 +58,13 @@ fn doubt_text(doubt: Doubt) -> Remark {
   }
 }
 
+// A file with one of these tags may be needed, though no platform compiles it.
+table RiskyTag | caution: Str {
+  ignore       | "files tagged ignore are often run by name, as by go generate"
+  generate     | "go generate reads files tagged generate"
+  tools        | "files tagged tools keep modules in go.mod"
+}
+
 fn why_dead(needs: Needs, platforms: [Platform], all: Text) -> Text {
   if needs.from_name is :constant(false) { return "Go ignores names that begin with _ or ." }
   if needs.from_code is :constant(false) { return "Go ignores package documentation" }
@@ -77,8 +84,9 @@ fn why_dead(needs: Needs, platforms: [Platform], all: Text) -> Text {
   remarks =
     platforms.map(platform => Remark { platform: platform.name, text: obstacle(whole, platform) })
   parts.push(by_platform(remarks, platforms.size, all))
-  if whole.tags().has("ignore") {
-    parts.push("CAUTION: files tagged ignore are often run by name, as by go generate")
+  tags = whole.tags()
+  for tag in RiskyTag.all {
+    if tags.has(tag.name) { parts.push("CAUTION: {tag.caution}") }
   }
 
   parts.join("; ")
