@@ -54,16 +54,6 @@ pub fn is_foreign_feature(tag: Text, architecture: Text) -> Bool {
   is_architecture(owner) and owner != architecture
 }
 
-pub proof fn go_never_sets_foreign_feature(tag: Text, system: Text, architecture: Text) {
-  require is_system(system), is_architecture(architecture)
-  require go_rules.is_foreign_feature(tag, architecture)
-  claim not go_rules.is_always_on(tag, system, architecture)
-  claim not go_rules.is_up_to_go(tag, architecture)
-  claim go_rules.release(tag) is none and tag != "gc"
-
-  prove tag.has('.') and not system.has('.') and not architecture.has('.')
-}
-
 // Go has two names for one tag, and only looks for the newer one among the tags that are on.
 pub fn current_name(tag: Str) -> Text {
   if tag == "boringcrypto" { "goexperiment.boringcrypto" } else { tag }

@@ -212,8 +212,6 @@ fn parse_platform(name: Str, target: Str, own: Tags, shared: Tags) -> Platform {
 
   prove every tag: Text {
     if go_rules.is_foreign_feature(tag, architecture) { platform.setting(tag) is :off }
-  } by {
-    go_targets.go_never_sets_foreign_feature(tag, system, architecture)
   }
 
   platform
