@@ -261,7 +261,7 @@ pub fn audit(folder: Path, shown_folder: Str, question: Question) -> List<Findin
     }
   }
 
-  // Links are followed last, since what's spared before that may be a link itself.
+  // spare_linked comes last, since what the others spare may be a link itself.
   Embeds.of(findings, entries).spare(edit findings)
   spare_misprinted(edit findings, shown_folder)
   links.spare_namesakes(edit findings)
