@@ -1,10 +1,10 @@
 # Notes
 
 ## Open questions about the spec
-- **Does an embedder count if it's above the source folder?** The program may not read it, so it
-  isn't seen, and a file that only it embeds can be called dead. README.md gives this as a limit.
-- **Should a pattern match a name in another case?** It doesn't, as on Linux. On a disk that ignores
-  case, Go finds tmpl/a.go by `//go:embed Tmpl/a.go`, and that file isn't spared.
+- **Should other ways to pull in a file count as includes?** Only the ticket's `#include` and
+  `#import` lines do. So a file can be called dead though a build reads it by `#include_next`,
+  `#embed`, an assembler's `.include` or `.incbin`, Fortran's `include` or SWIG's `%include`, or by
+  an `#include` that has a comment or a line break before its name. README.md gives this as a limit.
 
 ## Rules that must always hold
 1. A file is never called dead while some supported platform, with some choice of its custom tags,
@@ -17,17 +17,19 @@
 5. A file's conditions are the ones that Go itself would apply, from its header and its name.
 6. The source folder is only read, and Go's parser can reach neither files nor the network. Nothing
    is read outside the paths that the program is given, even to follow a link.
-7. Deleting the dead and stranded files never takes away a file that a remaining build embeds,
-   within the limits that README.md gives.
+7. Deleting the dead and stranded files never takes away a file that a remaining build compiles,
+   includes or embeds, within the limits that README.md gives.
 8. A feature is never on for another architecture.
 9. The path on a dead or stranded line is exactly that file's path.
+10. The example for an assembly, C or other companion file satisfies its own conditions, and those
+    of a .go file in its folder.
 
 ## Other rules
 - A tag that Go sets by itself, such as `cgo` or `go1.21`, is never guessed. A file that hangs on
   one is undecided until the table says.
 - A file tagged `ignore`, `generate` or `tools` is dead or stranded like any other, with a caution
   for each of those tags that its constraint mentions, in that order. There's none if Go ignores its
-  name or its package, or if no platform is left.
+  name or its package, if no platform is left, or if it's only dead for want of a Go file.
 - A file that imports "C" needs `cgo`.
 - Every row gets Go 1.26's rules for filenames and headers, whatever its release.
 - Links that are outside the source folder, or in a folder that can't be read, aren't seen.
@@ -38,7 +40,7 @@
   tag for a release. So `go1.20.14` has to be written `go1.20`.
 - `boringcrypto` is read as `goexperiment.boringcrypto`, as Go reads it, in constraints and in the
   table. Examples and explanations use the longer name, which is the one that `-tags` needs.
-- Only .go files are judged, including tests and those in vendor/.
+- Tests and the files in vendor/ are judged too. Without `--all-sources`, only .go files are.
 - A //go:build line overrides any +build lines. Two //go:build lines are malformed, and so is a
   +build line with a bad term, though Go itself reads that term as `ignore`.
 - A file with a malformed constraint is undecided even if its name alone rules it out. So is one
@@ -50,9 +52,10 @@
   called dead or stranded, but undecided. Links to folders aren't followed.
 - A link that can't be followed, as when it leaves the source folder, is undecided. It may come
   back in, so no file with the name that the link ends in is called dead or stranded.
-  The same goes for the name at the end of any link that isn't itself named .go.
+  The same goes for the name at the end of any link that isn't itself named as a source file: .go,
+  or with `--all-sources`, any ending that's judged.
 - Links in a skipped folder get no line, but spare files as the others do, since Go can import a
-  package from there.
+  package from there. A companion link that gets no line is judged by its own conditions alone.
 - A file only embeds if it imports "embed", or isn't valid Go up to the end of its imports. One
   that's dead by its own conditions embeds nothing, even if it's spared. A link embeds from its own
   folder.
@@ -66,3 +69,14 @@
 - Paths begin with the source folder as it was given. If that can't be printed exactly, no file is
   dead or stranded.
 - If a file has several reasons to be spared, its explanation gives just one.
+- A companion file has no constraint if Go can't read its leading comments, as when one isn't
+  closed, holds a NUL or is followed by a lone `/`. Go then goes by its name alone.
+- Any .go file gives the companions in its folder their lines, even one that Go ignores.
+- A .go file's conditions aren't known if it can't be read or parsed, or is over the caps. It might
+  then be compiled on any platform, whatever its name.
+- A companion's search gets the full number of steps for each platform and each .go file.
+- A .go file that isn't valid up to the end of its imports is searched for includes if it has `"C"`
+  anywhere.
+- An include's last part follows its last `/`. If it has a `\`, the name after that is reached too,
+  as on Windows. A CR alone ends a line, and a byte-order mark may come first, as compilers allow.
+- An include that reaches a link spares the link and its file.
