@@ -74,6 +74,7 @@ fn why_dead(needs: Needs, platforms: [Platform], all: Text) -> Text {
     ("its name", needs.from_name),
     ("its constraint", needs.from_header),
     ("its import of C", needs.from_code),
+    ("its language", needs.from_language),
   ]
   var parts = List<Text>()
   for (source, needed) in sources {

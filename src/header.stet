@@ -46,3 +46,28 @@ pub fn constraint_lines(source: [u8]) -> List<Text> {
 
   if go_build.is_empty() { plus_build } else { go_build }
 }
+
+const spacing = ascii_set(" \t\r\n\u{c};")
+
+// Returns as much of a file that isn't Go as Go looks at, which is what comes before its first
+// code. If Go can't read those comments, it builds the file as if there were none.
+pub fn leading_comments(source: [u8]) -> [u8] {
+  text = source.strip_prefix("\u{feff}") else source
+  var rest = text.trim_start_chars(spacing)
+  while rest.starts_with("/") {
+    if rest.starts_with("//") {
+      rest = rest[rest.find_or_end('\n')..]
+    } else {
+      inside = rest.strip_prefix("/*") else return ""
+      rest = inside.cut_bytes("*/").1 else return ""
+    }
+
+    rest = rest.trim_start_chars(spacing)
+  }
+
+  comments = text[..text.size - rest.size]
+  if comments.has(0) or rest.first() == 0 { return "" }
+
+  // The last line's ending doesn't begin a blank line, though the indent of the first code does.
+  comments.strip_suffix("\n") else comments
+}

@@ -4,17 +4,36 @@ import ./constraints { ConstraintError }
 import ./go_syntax { GoSyntax, Preamble }
 import ./go_targets
 import ./header
+import ./sources { Companion }
 
-pub data Needs { from_name: Condition, from_header: Condition, from_code: Condition }
+pub data Needs {
+  from_name: Condition,
+  from_header: Condition,
+  from_code: Condition = :constant(true),
+  from_language: Condition = :constant(true),
+}
 
 // `name` has no folders in it.
 pub fn Needs.of(name: Str, source: [u8]) -> Needs {
   // A file whose constraint is refused has no needs, whatever its name says.
   claim if succeeds {
     any header.constraint_lines(read) returned lines {
-      read == source and any constraints.parse(given) returned whole {
-        given == lines and whole == result.from_header
-      }
+      (if sources.companion(name) is some(kind) {
+        read == companion_header(kind, source)
+      } else {
+        read == source
+      })
+        and any constraints.parse(given) returned whole {
+          given == lines and whole == result.from_header
+        }
+    }
+  }
+
+  if sources.companion(name) is some(kind) {
+    return Needs {
+      from_name: name_condition(name),
+      from_header: constraints.parse(header.constraint_lines(companion_header(kind, source))),
+      from_language: if kind == :cgo { :tag("cgo") } else { :constant(true) },
     }
   }
 
@@ -36,13 +55,23 @@ pub fn Needs.of(name: Str, source: [u8]) -> Needs {
   }
 }
 
+fn companion_header(kind: Companion, source: [u8]) -> [u8] {
+  if kind == :object { "" } else { header.leading_comments(source) }
+}
+
 pub fn Needs.condition(self) -> Condition {
   claim every build: Set<Text> {
     result.holds(build)
-      == (@from_name.holds(build) and @from_header.holds(build) and @from_code.holds(build))
+      == (@from_name.holds(build)
+        and @from_header.holds(build)
+        and @from_code.holds(build)
+        and @from_language.holds(build))
   }
 
-  condition.both(condition.both(@from_name, @from_header), @from_code)
+  condition.both(
+    condition.both(@from_name, @from_header),
+    condition.both(@from_code, @from_language),
+  )
 }
 
 fn code_condition(preamble: Preamble) -> Condition {

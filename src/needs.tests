@@ -34,3 +34,10 @@ test "a parser that doesn't answer gives no condition" {
   GoSyntax.parse_preamble.answer_next(each(:timed_out, :canceled, :malformed))
   expect needed_by("a.go") fails :no_answer
 }
+
+test "a companion has its name, its leading comments and its language to satisfy" {
+  expect needed_by("a_arm.s", "//go:build a\n#include \"b.h\"\n//go:build b\n") == "arm && a"
+  expect needed_by("a_linux.c", "/* (c) */\n//go:build a\nint a;") == "linux && a && cgo"
+  expect needed_by("a_linux.syso", "//go:build a &&\n") == "linux"
+  expect needed_by("a_plan9.h", "//go:build a &&\n") fails :malformed(_)
+}

@@ -53,7 +53,11 @@ fn expect_go_agrees(name: Str, source: Str, goos: Str, goarch: Str) {
   table = platform_table.parse("only | {goos}/{goarch} | go1.21 | a b cgo")
   var choices: List<List<Text>> = [[]]
   for tag in ["a", "b", "cgo"] { choices += choices.map(choice => choice + [tag]) }
-  working = choices.filter(tags => GoBuild.compiles(name, source, goos, goarch, tags))
+  working = choices.filter(tags => if name.ends_with(".go") {
+    GoBuild.compiles(name, source, goos, goarch, tags)
+  } else {
+    GoBuild.compiles_companion(name, source, goos, goarch, tags)
+  })
 
   file = Needs.of(name, source) catch _ {
     expect working.is_empty()
@@ -125,6 +129,58 @@ test "Go agrees about names" (
   name = (if has_stem { "linux" } else { "" }) + parts.map(part => part.text).join("") + ".go"
   body = if imports_c { "package p\nimport \"C\"\n" } else { "package p\n" }
   expect_go_agrees(name, body, target.goos, target.goarch)
+}
+
+table Piece    | text: Str {
+  newline      | "\n"
+  crlf         | "\r\n"
+  indent       | "\t"
+  form_feed    | "\u{c}"
+  vertical_tab | "\u{b}"
+  wide_space   | "\u{a0}"
+  order_mark   | "\u{feff}"
+  nul          | "\u{0}"
+  semicolon    | ";"
+  slash        | "/"
+  comment      | "// "
+  opening      | "/*"
+  closing      | "*/"
+  code         | "#define A"
+}
+
+test "Go agrees about the leading comments of other languages" (
+  above: [Piece?; 2],
+  below: [Piece?; 4],
+) {
+  [top, bottom] = [above[..], below[..]].map(pieces => pieces.filter_map(x => x?.text).join(""))
+    else panic("there are two")
+  for constraint in ["//go:build a\n", "// +build a\n"] {
+    expect_go_agrees("a.s", top + constraint + bottom, "linux", "amd64")
+  }
+}
+
+test "Go agrees about each thing that can stand beside a companion's constraint" {
+  (piece, constraint) = (each(Piece.all).text, each("//go:build a\n", "// +build a\n"))
+  for source in [
+    piece + constraint + "\n",
+    constraint + piece,
+    constraint + piece + "TEXT",
+    constraint + "\n" + piece,
+    constraint + "\n/* {piece} */",
+    constraint + "\nTEXT{piece}",
+  ] {
+    expect_go_agrees("a.s", source, "linux", "amd64")
+  }
+}
+
+const companion_endings = "s syso h hh hpp hxx S sx c cc cpp cxx m f F for f90 swig swigcxx"
+
+test "Go agrees about each companion's name and language" {
+  for ending in companion_endings.words() {
+    for stem in ["a", "_a", "a_linux", "a_plan9", "a_arm64_test", "a_windows.pb", "a.b_plan9"] {
+      expect_go_agrees("{stem}.{ending}", "//go:build a\n\nTEXT", "linux", "amd64")
+    }
+  }
 }
 
 const every_system = "aix android darwin dragonfly freebsd hurd illumos ios js linux nacl netbsd openbsd plan9 solaris wasip1 windows zos"
