@@ -55,6 +55,10 @@ fn doubt_text(doubt: Doubt) -> Remark {
       platform,
       text: "the table has to say how Go sets {tags.join(", ")}",
     }
+    :unknown_go_file(platform, name) => Remark {
+      platform,
+      text: "it may be compiled with {name}, whose conditions aren't known",
+    }
   }
 }
 

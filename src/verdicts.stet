@@ -6,7 +6,10 @@ import ./search { is_example, never_builds }
 pub data Example { platform: Platform, switched_on: List<Text> }
 
 // A platform on which the search gave no answer.
-pub type Doubt = out_of_steps(platform: Text) | unsettled(platform: Text, tags: List<Text>)
+pub type Doubt =
+  | out_of_steps(platform: Text)
+  | unsettled(platform: Text, tags: List<Text>)
+  | unknown_go_file(platform: Text, name: Text)  // A companion might be compiled along with it.
 
 pub type Verdict =
   | live(Example)
@@ -23,7 +26,7 @@ pub spec fn Example.is_valid(self, condition: Condition, platforms: [Platform]) 
     and is_example(condition, @platform, @switched_on)
 }
 
-type Survey = found(Example) | all_ruled_out | in_doubt(List<Doubt>)
+pub type Survey = found(Example) | all_ruled_out | in_doubt(List<Doubt>)
 
 // Each platform gets its own steps, so a long search on one can't hide an easy answer on another.
 fn survey(condition: Condition, platforms: [Platform], max_steps: Size) -> Survey {
