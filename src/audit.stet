@@ -1,18 +1,30 @@
-// Goes through a source folder, and reports on each Go file in it.
+// Goes through a source folder, and reports on each Go file in it, and on their companions if
+// asked.
 import file_details
 import io
 import system
 import ./condition { Condition }
 import ./embeds { Embeds }
 import ./explain
-import ./findings { Finding, Status, base_name, only_spares }
+import ./findings { Finding, Status, base_name, folder_of, only_spares }
 import ./go_syntax { GoSyntax }
 import ./links
 import ./needs { Needs }
+import ./packages { GoFile, Package, is_dead_beside, is_valid_beside }
 import ./platforms { Platform }
-import ./verdicts { Example, is_dead }
+import ./sources { is_companion }
+import ./verdicts { Example, Verdict, is_dead }
 
-pub data Question { kept: List<Platform>, dropped: List<Platform>, max_steps: Size }
+pub data Question {
+  kept: List<Platform>,
+  dropped: List<Platform>,
+  max_steps: Size,
+  all_sources: Bool = false,
+}
+
+fn Question.covers(self, name: Str) -> Bool {
+  name.ends_with(".go") or (@all_sources and is_companion(name))
+}
 
 // Go's ./... passes over these. What's in them is often data, so its constraints prove nothing.
 fn is_skipped_folder(name: Str) -> Bool {
@@ -24,11 +36,63 @@ fn is_in_skipped_folder(name: Str) -> Bool {
   parent.split('/').any(folder => is_skipped_folder(folder))
 }
 
-// Whether a file or a link gets a line in the report.
-fn is_reported(name: Str) -> Bool { name.ends_with(".go") and not is_in_skipped_folder(name) }
+// Whether a file or a link gets a line in the report. A companion only does if it has a package.
+fn is_reported(name: Str, package: read Package?) -> Bool {
+  package is not none or (name.ends_with(".go") and not is_in_skipped_folder(name))
+}
 
-// Some links are only examined for the sake of the files that they lead to.
-fn has_line(finding: Finding) -> Bool { not finding.is_link or is_reported(finding.name) }
+fn read_go_file(entry: io.WalkEntry) -> GoFile {
+  // Its condition is only known if it was found from this file's own name and contents.
+  claim if result.condition is some(known) {
+    any Needs.of(name, source) returned file {
+      name == base_name(entry.name)
+        and (any io.read(path, _) returned contents { path == entry.path and contents == source })
+        and known == file.condition()
+    }
+  }
+
+  name = base_name(entry.name)
+  source = sources.contents(entry.path) else return GoFile { name, condition: none }
+  GoFile { name, condition: Needs.of(name, source).condition() catch _ { none } }
+}
+
+fn is_go_file(entry: io.WalkEntry) -> Bool {
+  entry.stat.kind != :folder and entry.name.ends_with(".go")
+}
+
+// Returns the package in each folder that has both a Go file and a companion that's to be judged.
+fn read_packages(entries: [io.WalkEntry], question: Question) -> Map<Text, Package> {
+  claim every _, package in result { package.is_for(question.kept, question.dropped) }
+
+  if not question.all_sources { return Map() }
+
+  var wanted = Set<Text>()
+  for entry in entries {
+    if is_companion(entry.name) and not is_in_skipped_folder(entry.name) {
+      wanted.add(folder_of(entry.name))
+    }
+  }
+
+  var go_files = Map<Text, List<GoFile>>()
+  for entry in entries {
+    if is_go_file(entry) and wanted.has(folder_of(entry.name)) {
+      go_files.get_or_insert(folder_of(entry.name), []).push(read_go_file(entry))
+    }
+  }
+
+  var packages = Map<Text, Package>()
+  for folder, files in go_files {
+    packages[folder] = Package.of(files, question.kept, question.dropped, question.max_steps)
+  }
+
+  packages
+}
+
+fn package_of(name: Str, packages: Map<Text, Package>) -> read Package? {
+  from packages
+
+  if is_companion(name) { packages.get(folder_of(name)) } else { none }
+}
 
 fn undecided(name: Str, explanation: Str) -> Finding {
   Finding { name, status: :undecided, explanation }
@@ -48,23 +112,74 @@ spec fn is_true_of(finding: Finding, condition: Condition, question: Question) -
   }
 }
 
-fn advise(name: Str, file: Needs, question: Question) -> Finding {
-  claim result.name == name and is_true_of(result, file.condition(), question)
+// The same for a companion, in a folder that has these Go files.
+spec fn is_true_beside(
+  finding: Finding,
+  own: Condition,
+  go_files: [GoFile],
+  question: Question,
+) -> Bool {
+  match finding.status {
+    :dead => is_dead_beside(own, go_files, question.kept)
+      and is_dead_beside(own, go_files, question.dropped)
+    :stranded => is_dead_beside(own, go_files, question.kept)
+    :live => any example: Example {
+      is_valid_beside(example, own, go_files, question.kept)
+        and finding.explanation == explain.example_text(example)
+    }
+    :undecided => true
+    :skipped => false
+  }
+}
+
+spec fn is_true_in(
+  finding: Finding,
+  own: Condition,
+  package: read Package?,
+  question: Question,
+) -> Bool {
+  match package {
+    none => is_true_of(finding, own, question)
+    some(beside) => is_true_beside(finding, own, beside.go_files, question)
+  }
+}
+
+spec fn suits(package: read Package?, question: Question) -> Bool {
+  if package is some(beside) { beside.is_for(question.kept, question.dropped) }
+}
+
+spec fn stands_for(status: Status, verdict: Verdict) -> Bool {
+  match verdict {
+    :live(_) => status is :live
+    :dead => status is :dead
+    :stranded(_) => status is :stranded
+    :undecided(_) => status is :undecided
+  }
+}
+
+fn advise(name: Str, file: Needs, package: read Package?, question: Question) -> Finding {
+  proved require suits(package, question)
+  claim result.name == name and is_true_in(result, file.condition(), package, question)
 
   // No verdict is passed off as another, or as undecided.
-  claim match verdicts.judge(
-    file.condition(),
-    question.kept,
-    question.dropped,
-    question.max_steps,
-  ) {
-    :live(_) => result.status is :live
-    :dead => result.status is :dead
-    :stranded(_) => result.status is :stranded
-    :undecided(_) => result.status is :undecided
+  claim match package {
+    none => stands_for(
+      result.status,
+      verdicts.judge(file.condition(), question.kept, question.dropped, question.max_steps),
+    )
+    some(beside) => stands_for(
+      result.status,
+      beside.judge(file.condition(), question.kept, question.dropped, question.max_steps),
+    )
   }
 
-  verdict = verdicts.judge(file.condition(), question.kept, question.dropped, question.max_steps)
+  own = file.condition()
+  alone = verdicts.judge(own, question.kept, question.dropped, question.max_steps)
+  verdict = match package {
+    none => copy alone
+    some(beside) => beside.judge(own, question.kept, question.dropped, question.max_steps)
+  }
+
   status: Status = match verdict {
     :live(_) => :live
     :dead => :dead
@@ -75,26 +190,33 @@ fn advise(name: Str, file: Needs, question: Question) -> Finding {
   Finding {
     name,
     status,
-    explanation: explain.verdict(verdict, file, question.kept, question.dropped),
+    explanation: explain.verdict(verdict, alone, file, question.kept, question.dropped),
   }
 }
 
-fn examine_source(name: Str, source: [u8], question: Question) -> Finding {
-  finding = advise(name, Needs.of(base_name(name), source), question) catch e {
+fn examine_source(name: Str, source: [u8], package: read Package?, question: Question) -> Finding {
+  proved require suits(package, question)
+
+  finding = advise(name, Needs.of(base_name(name), source), package, question) catch e {
     undecided(name, e.message())
   }
 
   // Most files never mention embed, and needn't be sent to Go again.
-  if finding.status == :dead or not source.contains("embed") { return finding }
+  if finding.status == :dead or is_companion(name) or not source.contains("embed") {
+    return finding
+  }
+
   Finding { ..finding, embed_patterns: GoSyntax.embed_patterns(source) }
 }
 
 // Go judges a symbolic link by the link's own name, and the contents that it leads to.
-fn examine_file(entry: io.WalkEntry, question: Question) -> Finding {
+fn examine_file(entry: io.WalkEntry, package: read Package?, question: Question) -> Finding {
+  proved require suits(package, question)
   claim result.name == entry.name and result.is_link == (entry.stat.kind is :link)
+  claim result.has_line == is_reported(entry.name, package)
 
-  // Whatever its status, a Go file's finding says which file it is, if that could be found.
-  claim if entry.name.ends_with(".go") { io.stat(entry.path) called }
+  // Whatever its status, a source file's finding says which file it is, if that could be found.
+  claim if question.covers(entry.name) { io.stat(entry.path) called }
   claim every io.stat(_) returned found {
     result.file == found.map(target => (target.device, target.inode))
   }
@@ -104,34 +226,47 @@ fn examine_file(entry: io.WalkEntry, question: Question) -> Finding {
     or io.stat returned _
     or any target_name(link) returned name { link == entry.path and result.lost_target == name }
 
-  // A file is undecided unless it was read and its condition was found. Then the advice is true.
+  // A file is undecided unless it was read, or is an object, and its condition was found. Then the
+  // advice is true.
   claim result.status is :undecided
     or any Needs.of(name, source) returned file {
       name == base_name(entry.name)
-        and (any io.read(path, _) returned contents { path == entry.path and contents == source })
-        and is_true_of(result, file.condition(), question)
+        and (sources.companion(entry.name) is some(:object)
+          or any io.read(path, _) returned contents { path == entry.path and contents == source })
+        and is_true_in(result, file.condition(), package, question)
     }
 
   is_link = entry.stat.kind == :link
+  has_line = is_reported(entry.name, package)
   lost_target = if is_link { target_name(entry.path) } else { none }
 
   // A link with any other name only matters as a step on the way from one that Go compiles.
-  if not entry.name.ends_with(".go") {
-    return Finding { ..undecided(entry.name, "it isn't a Go file"), is_link, lost_target }
+  if not question.covers(entry.name) {
+    return Finding {
+      ..undecided(entry.name, "it isn't a source file"),
+      is_link,
+      has_line,
+      lost_target,
+    }
   }
 
   found = io.stat(entry.path) catch e {
-    return Finding { ..unreadable(entry.name, e), is_link, lost_target }
+    return Finding { ..unreadable(entry.name, e), is_link, has_line, lost_target }
   }
 
-  target = found else return Finding { ..undecided(entry.name, "it leads to no file"), is_link }
-  finding = if target.kind == :file {
-    examine_source(entry.name, io.read(entry.path), question) catch e { unreadable(entry.name, e) }
-  } else {
+  target = found
+    else return Finding { ..undecided(entry.name, "it leads to no file"), is_link, has_line }
+  finding = if target.kind != :file {
     undecided(entry.name, "it isn't a regular file")
+  } else if sources.companion(entry.name) == :object {
+    examine_source(entry.name, "", package, question)
+  } else {
+    examine_source(entry.name, io.read(entry.path), package, question) catch e {
+      unreadable(entry.name, e)
+    }
   }
 
-  Finding { ..finding, is_link, file: (target.device, target.inode) }
+  Finding { ..finding, is_link, has_line, file: (target.device, target.inode) }
 }
 
 fn unreadable(name: Str, error: io.Error) -> Finding {
@@ -146,7 +281,7 @@ fn target_name(link: Path) -> Text? {
 
 spec fn is_examined(finding: Finding) -> Bool {
   finding.status is :undecided | :skipped
-    or any examine_file(_, _) returned examined { examined == finding }
+    or any examine_file(_, _, _) returned examined { examined == finding }
 }
 
 fn is_printable(text: Str) -> Bool { text.chars.all(char => not char.is_unsafe_to_print()) }
@@ -155,12 +290,12 @@ fn is_printable(text: Str) -> Bool { text.chars.all(char => not char.is_unsafe_t
 fn spare_misprinted(edit findings: List<Finding>, shown_folder: Str) {
   claim only_spares(old findings, findings)
   claim every finding in findings {
-    if finding.is_deletable() and has_line(finding) { finding.is_printed_exactly(shown_folder) }
+    if finding.is_deletable() and finding.has_line { finding.is_printed_exactly(shown_folder) }
   }
 
   for edit finding in findings {
     if finding.is_deletable()
-        and has_line(finding)
+        and finding.has_line
         and not (is_printable(shown_folder) and is_printable(finding.name)) {
       finding.spare("its path can't be printed exactly")
     }
@@ -179,16 +314,16 @@ pub fn audit(folder: Path, shown_folder: Str, question: Question) -> List<Findin
   claim if succeeds {
     any io.walk(_, _, _) returned entries {
       every entry in entries {
-        if entry.stat.kind is not :folder and is_reported(entry.name) {
-          examine_file(entry, _) returned _
+        if entry.stat.kind is not :folder and is_reported(entry.name, none) {
+          examine_file(entry, _, _) returned _
         }
       }
     }
   }
 
   claim if succeeds {
-    every examine_file(_, _) returned examined {
-      if is_reported(examined.name) { result.any(finding => finding.is_same_or_spared(examined)) }
+    every examine_file(_, _, _) returned examined {
+      if examined.has_line { result.any(finding => finding.is_same_or_spared(examined)) }
     }
   }
 
@@ -196,13 +331,13 @@ pub fn audit(folder: Path, shown_folder: Str, question: Question) -> List<Findin
   claim if succeeds {
     any io.walk(_, _, _) returned entries {
       every entry in entries {
-        if entry.stat.kind is :link { examine_file(entry, _) returned _ }
+        if entry.stat.kind is :link { examine_file(entry, _, _) returned _ }
       }
     }
   }
 
   claim if succeeds {
-    every examine_file(_, _) returned link {
+    every examine_file(_, _, _) returned link {
       every finding in result {
         if link.needs(finding) or link.lost_target == base_name(finding.name) {
           finding.status is not :dead | :stranded
@@ -214,7 +349,7 @@ pub fn audit(folder: Path, shown_folder: Str, question: Question) -> List<Findin
   // No advice is to delete a file that's found to be embedded by any of those that were examined.
   claim if succeeds {
     any Embeds.of(embedders, _) returned found {
-      (every examine_file(_, _) returned examined { embedders.has(examined) })
+      (every examine_file(_, _, _) returned examined { embedders.has(examined) })
         and every finding in result { not found.forbids(finding) }
     }
   }
@@ -225,7 +360,7 @@ pub fn audit(folder: Path, shown_folder: Str, question: Question) -> List<Findin
     }
   }
 
-  claim before examine_file(entry, asked) {
+  claim before examine_file(entry, _, asked) {
     identical(asked, question)
       and any io.walk(top, _, _) returned entries { top == folder and entries.has(entry) }
   }
@@ -238,16 +373,20 @@ pub fn audit(folder: Path, shown_folder: Str, question: Question) -> List<Findin
     findings.push(undecided(name, "the folder can't be read: {e.reason}"))
   })
 
+  packages = read_packages(entries, question)
   for at, entry in entries {
-    invariant every examine_file(_, _) returned examined { findings.has(examined) }
+    invariant every examine_file(_, _, _) returned examined { findings.has(examined) }
     invariant every done in entries[..at] {
-      if done.stat.kind is :link or (done.stat.kind is not :folder and is_reported(done.name)) {
-        examine_file(done, _) returned _
+      if done.stat.kind is :link
+          or (done.stat.kind is not :folder
+            and is_reported(done.name, package_of(done.name, packages))) {
+        examine_file(done, _, _) returned _
       }
     }
 
     invariant every finding in findings { is_examined(finding) }
 
+    package = package_of(entry.name, packages)
     if entry.stat.kind == :folder {
       if is_skipped_folder(entry.name) and not is_in_skipped_folder(entry.name) {
         findings.push(Finding {
@@ -256,8 +395,8 @@ pub fn audit(folder: Path, shown_folder: Str, question: Question) -> List<Findin
           explanation: "Go's ./... passes over this folder",
         })
       }
-    } else if entry.stat.kind == :link or is_reported(entry.name) {
-      findings.push(examine_file(entry, question))
+    } else if entry.stat.kind == :link or is_reported(entry.name, package) {
+      findings.push(examine_file(entry, package, question))
     }
   }
 
@@ -265,18 +404,18 @@ pub fn audit(folder: Path, shown_folder: Str, question: Question) -> List<Findin
   Embeds.of(findings, entries).spare(edit findings)
   spare_misprinted(edit findings, shown_folder)
   links.spare_namesakes(edit findings)
-  prove every examine_file(_, _) returned examined {
+  prove every examine_file(_, _, _) returned examined {
     findings.any(finding => finding.is_same_or_spared(examined))
   }
 
   links.spare_linked(edit findings)
-  prove every examine_file(_, _) returned link {
+  prove every examine_file(_, _, _) returned link {
     every finding in findings {
       if link.needs(finding) { not finding.is_deletable() }
     }
   }
 
-  findings.retain(has_line)
+  findings.retain(finding => finding.has_line)
   findings.sort_by(finding => finding.name[..])
   findings
 }

@@ -14,9 +14,14 @@ fn disk_with_sources() -> FakeDisk {
 with Fs, Disk, FileInfo, FileControl = disk_with_sources()
 
 // Audits src for Linux, with Windows dropped.
-fn findings() -> List<Finding> {
+fn findings(all_sources: Bool = false) -> List<Finding> {
   all = platform_table.parse("linux | linux/amd64 | |\nwindows | windows/amd64 | |")
-  audit("src", "src", Question { kept: copy all[..1], dropped: copy all[1..], max_steps: 100 })
+  audit("src", "src", Question {
+    kept: copy all[..1],
+    dropped: copy all[1..],
+    max_steps: 100,
+    all_sources,
+  })
 }
 
 fn lines() -> List<Text> { findings().map(finding => finding.line("src")) }
@@ -276,4 +281,104 @@ test "an unprintable name doesn't matter in a link that gets no line" {
   io.make_folders("src/_impl")
   file_details.make_symlink("../a_plan9.go", "src/_impl/x\t_aix.go")
   expect said_of("a_plan9.go") == "dead"
+}
+
+// From here on, the companions are judged too.
+
+fn write(name: Str, contents: Str = "") { Fs.files["src/{name}"] = copy contents.bytes }
+
+fn verdict_on(name: Str) -> Text {
+  finding =
+    findings(all_sources: true).first_where(found => found.name == name) else return "nothing"
+  "{finding.status.name}: {finding.explanation}"
+}
+
+fn status_of(name: Str) -> Text { verdict_on(name).cut(':').0 }
+
+const no_go_file =
+  "no Go file in its folder is compiled with it; CAUTION: tools other than Go may build it"
+
+test "a companion only gets a line beside a Go file, outside skipped folders" {
+  for name in [
+    "lib/a.s", "lib/b.go/c.go", "_old/a.s", "_old/b.go", "a.C", "a.s.txt", "s", "d.s/e",
+  ] {
+    write(name)
+  }
+
+  expect status_of(each("lib/a.s", "_old/a.s", "a.C", "a.s.txt", "s", "d.s")) == "nothing"
+  write("lib/_b.go", "package p")
+  expect verdict_on("lib/a.s") == "dead: {no_go_file}"
+}
+
+test "a companion's own conditions are the reason only if they're enough" {
+  write("sub/a.s")
+  write("sub/a_windows.s")
+  write("a_windows.s")
+  write("b.s", "//go:build !ignore")
+  today = "stranded: built today on windows (windows/amd64) with no custom tags"
+  expect verdict_on("sub/a.s") == "{today}; {no_go_file}"
+  expect verdict_on("sub/a_windows.s")
+    == "{today}; its name needs windows; on linux, windows is off"
+  expect verdict_on(each("a_windows.s", "b.s")) == "dead: {no_go_file}"
+}
+
+test "a Go file whose conditions aren't known leaves its neighbor undecided" {
+  write("a.s")
+  match each(0..5) {
+    0 => write("x_plan9.go", "//go:build (\npackage p")
+    1 => write("x_plan9.go", "//go:build a{" || a".repeat(300)}\npackage p")
+    2 => file_details.make_pipe("src/x_plan9.go", 0o600)
+    3 => file_details.make_symlink("nowhere", "src/x_plan9.go")
+    else => {
+      write("x_plan9.go", "package p")
+      file_details.chmod("src/x_plan9.go", 0)
+    }
+  }
+
+  expect verdict_on("a.s")
+    == "undecided: on linux, it may be compiled with x_plan9.go, whose conditions aren't known"
+}
+
+test "a Go file counts for its folder under its own name, even if it's a link or is spared" {
+  write("a.s")
+  write("sub/a.s")
+  file_details.make_symlink("../a_plan9.go", "src/sub/x.go")
+  expect [status_of("a_plan9.go"), status_of("a.s"), status_of("sub/a.s")]
+    == ["undecided", "dead", "live"]
+}
+
+test "a companion that can't be read is undecided, unless Go wouldn't read it" {
+  for name in ["a.s", "a.syso"] {
+    write(name)
+    file_details.chmod("src/{name}", 0)
+  }
+
+  expect verdict_on("a.s") == "undecided: it can't be read: access is denied"
+  expect status_of("a.syso") == "dead"
+}
+
+test "a companion link is judged by its own name and folder, and spares its file" {
+  write("a_aix.s")
+  write("live/p.go", "package p")
+  io.make_folders("src/_impl")
+  (link, expected) = each(
+    ("live/x.s", "undecided"),
+    ("live/x_aix.s", "dead"),
+    ("sub/x_linux.s", "dead"),
+    ("_impl/x.s", "undecided"),
+    ("_impl/x_aix.s", "dead"),
+  )
+  file_details.make_symlink("../a_aix.s", system.any_path("src/{link}"))
+  expect status_of("a_aix.s") == expected
+  expect (status_of(link) == "nothing") == link.starts_with("_impl")
+}
+
+test "a companion is spared if it's embedded or unprintable, and embeds nothing itself" {
+  write_embedder("main.go", "a_aix.c")
+  write_embedder("b.s", "a_plan9.go")
+  write("a_aix.c")
+  write("b\t_aix.h")
+  expect verdict_on("a_aix.c") == "undecided: main.go embeds it"
+  expect verdict_on("b\t_aix.h") == "undecided: its path can't be printed exactly"
+  expect status_of("a_plan9.go") == "dead"
 }

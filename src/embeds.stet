@@ -1,15 +1,11 @@
 // Withdraws the advice to delete a file, if a build may embed it. The rules are Go 1.26's.
 import io
 import unicode
-import ./findings { Finding, base_name, only_spares }
+import ./findings { Finding, base_name, folder_of, only_spares }
 import ./go_syntax { GoSyntax }
 import ./needs
 
 // Every path here is below the source folder, which is itself "".
-fn folder_of(path: Str) -> Str {
-  if path.cut_last('/') is (folder, some(_)) { folder } else { "" }
-}
-
 fn path_in(folder: Str, name: Str) -> Text {
   if folder.is_empty() { name } else { "{folder}/{name}" }
 }

@@ -5,16 +5,36 @@ import ./platforms { Platform }
 import ./search
 import ./verdicts { Doubt, Example, Verdict }
 
-pub fn verdict(verdict: Verdict, needs: Needs, kept: [Platform], dropped: [Platform]) -> Text {
+const no_go_file =
+  "no Go file in its folder is compiled with it; CAUTION: tools other than Go may build it"
+
+// `alone` is the verdict from the file's own needs, which leaves out a companion's package.
+pub fn verdict(
+  verdict: Verdict,
+  alone: Verdict,
+  needs: Needs,
+  kept: [Platform],
+  dropped: [Platform],
+) -> Text {
   claim if verdict is :live(example) { result == example_text(example) }
 
   all_kept = if dropped.is_empty() { "every platform" } else { "every platform that's left" }
   match verdict {
     :live(example) => example_text(example)
-    :dead => why_dead(needs, kept + dropped, "every platform")
+    :dead => if alone is :dead {
+      why_dead(needs, kept + dropped, "every platform")
+    } else {
+      no_go_file
+    }
     :stranded(today) => {
       before = today.map(example => "built today on {example_text(example)}") else "undecided today"
-      "{before}; {why_dead(needs, kept, all_kept)}"
+      reason = if alone is :dead | :stranded(_) {
+        why_dead(needs, kept, all_kept)
+      } else {
+        no_go_file
+      }
+
+      "{before}; {reason}"
     }
     :undecided(doubts) => by_platform(doubts.map(doubt_text), kept.size, all_kept)
   }

@@ -14,7 +14,8 @@ fn said(constraint: Str, name: Str = "a.go", drop: Size = 0, code: Str = "packag
   (kept, dropped) = (all[..all.size - drop], all[all.size - drop..])
   file =
     Needs.of(name, if constraint.is_empty() { code } else { "//go:build {constraint}\n{code}" })
-  verdict(verdicts.judge(file.condition(), kept, dropped, 4), file, kept, dropped)
+  judged = verdicts.judge(file.condition(), kept, dropped, 4)
+  verdict(judged, judged, file, kept, dropped)
 }
 
 test "a live file names its platform and tags" {

@@ -22,6 +22,7 @@ pub data Finding {
   explanation: Text,
   file: FileId? = none,
   is_link: Bool = false,
+  has_line: Bool = true,            // Some links are only examined for the sake of their files.
   lost_target: Text? = none,        // the last name in a link that wasn't followed
   embed_patterns: List<Text> = [],  // from its //go:embed lines, unless it's dead by its conditions
 }
@@ -83,4 +84,9 @@ pub fn base_name(name: Str) -> Str {
   claim not result.has('/') and (name == result or name.ends_with("/" + result))
 
   name.cut_last('/').1 else name
+}
+
+// The source folder itself is "".
+pub fn folder_of(name: Str) -> Str {
+  if name.cut_last('/') is (folder, some(_)) { folder } else { "" }
 }

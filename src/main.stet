@@ -1,4 +1,4 @@
-// unbuilt SOURCE PLATFORMS [--drop NAME]... [--max-steps N]
+// unbuilt SOURCE PLATFORMS [--drop NAME]... [--max-steps N] [--all-sources]
 //
 // Prints a line for each Go file below SOURCE, which says whether any platform would compile it.
 import cli
@@ -22,6 +22,7 @@ data Options {
   platforms: cli.File,
   drop: List<Text>,          // show what dropping this platform would strand
   max_steps: Size = 10_000,  // give up on a file and platform after this many guesses
+  all_sources: Bool,         // judge assembly, C and other such files too
 }
 
 Options is cli.Cli {
@@ -75,7 +76,7 @@ fn read_question(options: Options) -> Question {
       path == options.platforms.path()
         and platform_table.parse(text) returns all
         and split(all, options.drop, options.max_steps) returns question
-        and identical(result, question)
+        and identical(result, Question { ..question, all_sources: options.all_sources })
     }
   }
 
@@ -84,7 +85,7 @@ fn read_question(options: Options) -> Question {
     fail BadInput { message: "{options.platforms.text()}: {e.message()}" }
   }
 
-  split(all, options.drop, options.max_steps)
+  Question { ..split(all, options.drop, options.max_steps), all_sources: options.all_sources }
 }
 
 fn summary(findings: [Finding], has_drop: Bool) -> Text {

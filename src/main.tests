@@ -274,6 +274,91 @@ test "files tagged generate or tools are dead, with a caution" with scenarios {
   ]
 }
 
+const cgo_rows = """
+  *      |               | go1.26 | fast purego
+  server | linux/amd64   |        | cgo
+  win    | windows/amd64 | !cgo   |
+  """
+
+test "--all-sources gives companions a line, and nothing changes without it" with scenarios {
+  sources = [
+    ("p.go", "package p\n"),
+    ("c.go", "package p\n\nimport \"C\"\n"),
+    ("add_amd64.s", "// Adds.\n"),
+    ("add_mips.s", "// Adds.\n"),
+    ("old.s", "// +build plan9\n\n// Old.\n"),
+    ("late.s", "#include \"textflag.h\"\n\n//go:build plan9\n"),
+    ("glue.c", "int glue;\n"),
+    ("glue_windows.c", "int glue;\n"),
+    ("entry.S", "/* Entry. */\n"),
+    ("defs_windows.h", "#define A 1\n"),
+    ("rsrc_windows.syso", "//go:build plan9\n\n"),
+    ("_draft.s", "// Draft.\n"),
+    ("notes_plan9.txt", "notes\n"),
+    ("lib/z_plan9.c", "int z;\n"),
+    ("testdata/t.go", "package p\n"),
+    ("testdata/t_plan9.s", "// Data.\n"),
+  ]
+  run = run_on(cgo_rows, sources, "--all-sources")
+  expect run.exit_code == 0
+  expect run.stdout.lines() == [
+    "dead\tsrc/_draft.s\tGo ignores names that begin with _ or .",
+    "live\tsrc/add_amd64.s\tserver (linux/amd64) with no custom tags",
+    "dead\tsrc/add_mips.s\tits name needs mips; on every platform, mips is off",
+    "live\tsrc/c.go\tserver (linux/amd64) with cgo",
+    "live\tsrc/defs_windows.h\twin (windows/amd64) with no custom tags",
+    "live\tsrc/entry.S\tserver (linux/amd64) with cgo",
+    "live\tsrc/glue.c\tserver (linux/amd64) with cgo",
+    "dead\tsrc/glue_windows.c\tits name needs windows; its language needs cgo; "
+      + "on server, windows is off; on win, cgo is off",
+    "live\tsrc/late.s\tserver (linux/amd64) with no custom tags",
+    "dead\tsrc/old.s\tits constraint needs plan9; on every platform, plan9 is off",
+    "live\tsrc/p.go\tserver (linux/amd64) with no custom tags",
+    "live\tsrc/rsrc_windows.syso\twin (windows/amd64) with no custom tags",
+    "skipped\tsrc/testdata\tGo's ./... passes over this folder",
+  ]
+  expect run.stderr == "8 live, 4 dead, 0 undecided\n"
+
+  plain = run_on(cgo_rows, sources)
+  expect plain.exit_code == 0
+  expect plain.stdout.lines() == [
+    "live\tsrc/c.go\tserver (linux/amd64) with cgo",
+    "live\tsrc/p.go\tserver (linux/amd64) with no custom tags",
+    "skipped\tsrc/testdata\tGo's ./... passes over this folder",
+  ]
+}
+
+test "a companion needs a Go file of its own folder in the same build" with scenarios {
+  sources = [
+    ("both/a.go", "//go:build fast\n\npackage p\n"),
+    ("both/a.s", "//go:build purego\n\n"),
+    ("clash/a.go", "//go:build purego\n\npackage p\n"),
+    ("clash/a.s", "//go:build !purego\n\n"),
+    ("nine/a_plan9.go", "package p\n"),
+    ("nine/asm.s", "// Calls.\n"),
+    ("nine/asm_386.s", "// Calls.\n"),
+    ("nine/sub/b.go", "package p\n"),
+    ("tests/a_windows_test.go", "package p\n"),
+    ("tests/asm.s", "// Calls.\n"),
+  ]
+  run = run_on(cgo_rows, sources, "--all-sources")
+  expect run.exit_code == 0
+  expect run.stdout.lines() == [
+    "live\tsrc/both/a.go\tserver (linux/amd64) with fast",
+    "live\tsrc/both/a.s\tserver (linux/amd64) with fast,purego",
+    "live\tsrc/clash/a.go\tserver (linux/amd64) with purego",
+    "dead\tsrc/clash/a.s\tno Go file in its folder is compiled with it; "
+      + "CAUTION: tools other than Go may build it",
+    "dead\tsrc/nine/a_plan9.go\tits name needs plan9; on every platform, plan9 is off",
+    "dead\tsrc/nine/asm.s\tno Go file in its folder is compiled with it; "
+      + "CAUTION: tools other than Go may build it",
+    "dead\tsrc/nine/asm_386.s\tits name needs 386; on every platform, 386 is off",
+    "live\tsrc/nine/sub/b.go\tserver (linux/amd64) with no custom tags",
+    "live\tsrc/tests/a_windows_test.go\twin (windows/amd64) with no custom tags",
+    "live\tsrc/tests/asm.s\twin (windows/amd64) with no custom tags",
+  ]
+}
+
 // From here on, what the command prints for a generated table is compared with go/build.
 
 table Target | goos: Str | goarch: Str {

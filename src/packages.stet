@@ -95,7 +95,7 @@ fn Choices.attempt(self, own: Condition, platform: Platform, max_steps: Size) ->
 
   var doubt: Doubt? = none
   for choice in @conditions {
-    match search.search(condition.both(open, choice), platform, max_steps) {
+    match search.search(condition.both(copy open, choice), platform, max_steps) {
       :builds(switched_on) => return :builds(switched_on)
       :ruled_out => {}
       :unsettled(tags) => doubt = doubt else :unsettled(platform.name, tags)
