@@ -8,6 +8,7 @@ import ./embeds { Embeds }
 import ./explain
 import ./findings { Finding, Status, base_name, folder_of, only_spares }
 import ./go_syntax { GoSyntax }
+import ./includes { Includes }
 import ./links
 import ./needs { Needs }
 import ./packages { GoFile, Package, is_dead_beside, is_valid_beside }
@@ -354,6 +355,13 @@ pub fn audit(folder: Path, shown_folder: Str, question: Question) -> List<Findin
     }
   }
 
+  // Nor to delete one that's found to be included.
+  claim if succeeds and question.all_sources {
+    any Includes.of(_, _) returned found {
+      every finding in result { not found.forbids(finding) }
+    }
+  }
+
   claim if succeeds {
     every finding in result {
       if finding.is_deletable() { finding.is_printed_exactly(shown_folder) }
@@ -404,6 +412,9 @@ pub fn audit(folder: Path, shown_folder: Str, question: Question) -> List<Findin
   Embeds.of(findings, entries).spare(edit findings)
   spare_misprinted(edit findings, shown_folder)
   links.spare_namesakes(edit findings)
+
+  // A file that's been spared for any reason counts as an includer.
+  if question.all_sources { Includes.of(findings, entries).spare(edit findings) }
   prove every examine_file(_, _, _) returned examined {
     findings.any(finding => finding.is_same_or_spared(examined))
   }

@@ -382,3 +382,65 @@ test "a companion is spared if it's embedded or unprintable, and embeds nothing 
   expect verdict_on("b\t_aix.h") == "undecided: its path can't be printed exactly"
   expect status_of("a_plan9.go") == "dead"
 }
+
+test "includes spare nothing without --all-sources" {
+  write("lib/b.c", "#include <a_plan9.go>")
+  expect said_of("a_plan9.go") == "dead"
+  expect verdict_on("a_plan9.go") == "undecided: lib/b.c includes it"
+}
+
+test "a Go file is searched for includes if it may import C, or an include reaches it" {
+  write("a_aix.h")
+  (name, code, expected) = each(
+    ("b.go", "package p", "dead"),
+    ("b.go", "pakage p", "dead"),
+    ("b_aix.go", "package p\nimport \"C\"", "dead"),
+    ("b.go", "pakage p\nimport \"C\"", "undecided"),
+    ("b_test.go", "package p\nimport `C`", "undecided"),
+    ("_old/b_aix.go", "package p\nimport \"C\"", "undecided"),
+  )
+  write(name, "// #include <a_aix.h>\n{code}")
+  expect status_of("a_aix.h") == expected
+  write("lib/c.c", "#include <{name}>")
+  expect verdict_on("a_aix.h") == "undecided: {name} includes it"
+}
+
+test "an object is only searched if an include reaches it" {
+  write("lib/b.syso", "#include <a_plan9.go>")
+  expect status_of("a_plan9.go") == "dead"
+  write("lib/c.c", "#include <b.syso>")
+  expect status_of("a_plan9.go") == "undecided"
+}
+
+test "an includer that can't be read spares nothing, and a pipe isn't waited for" {
+  write("lib/b.c", "#include <a_plan9.go>")
+  file_details.chmod("src/lib/b.c", 0)
+  file_details.make_pipe("src/lib/c.c", 0o600)
+  expect status_of("a_plan9.go") == "dead"
+}
+
+test "a file that's spared for any other reason counts as an includer" {
+  name = each("embedded_aix.h", "linked_aix.h", "lost_aix.h", "un\tprintable_aix.h")
+  write(name, "#include <b_windows.go>")
+  write_embedder("main.go", "embedded_aix.h")
+  file_details.make_symlink("linked_aix.h", "src/x.h")
+  file_details.make_symlink("../src/lost_aix.h", "src/y.h")
+  expect verdict_on("sub/b_windows.go") == "undecided: {name} includes it"
+}
+
+test "an included link is spared with its file, even if the link has no line" {
+  write("b_aix.h", "#include <a_plan9.go>")
+  write("lib/c.c", "#include <x_aix.h>")
+  link = each("sub/x_aix.h", "lib/x_aix.h")
+  file_details.make_symlink("../b_aix.h", system.any_path("src/{link}"))
+  expect verdict_on("b_aix.h")
+    == "undecided: the link {link} leads to the same file, and isn't dead"
+  expect verdict_on("a_plan9.go") == "undecided: b_aix.h includes it"
+}
+
+test "an include is followed through a link that leaves the folder and comes back" {
+  write("b.inc", "#include <a_plan9.go>")
+  write("lib/c.c", "#include <x.inc>")
+  file_details.make_symlink("../src/b.inc", "src/x.inc")
+  expect verdict_on("a_plan9.go") == "undecided: b.inc includes it"
+}
