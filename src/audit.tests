@@ -444,3 +444,79 @@ test "an include is followed through a link that leaves the folder and comes bac
   file_details.make_symlink("../src/b.inc", "src/x.inc")
   expect verdict_on("a_plan9.go") == "undecided: b.inc includes it"
 }
+
+// From here on, a slow model follows generated includes by the ticket's rules. These are its files,
+// in the report's order, each with its status before any is spared. "" stands for no line.
+table Node          | path: Str          | status: Str | is_searched: Bool {
+  stranded_header   | "a_windows.h"      | "stranded"  | true
+  dead_header       | "b_aix.h"          | "dead"      | true
+  dead_cgo          | "c_aix.go"         | "dead"      | true
+  dead_go           | "d_aix.go"         | "dead"      | false
+  table_file        | "e.inc"            | ""          | false
+  stranded_link     | "link_windows.h"   | "stranded"  | true
+  dead_namesake     | "sub/b_aix.h"      | "dead"      | true
+  stranded_assembly | "sub/f.s"          | "stranded"  | true
+  unlisted          | "testdata/g_aix.c" | ""          | true
+  live_assembly     | "z.s"              | "live"      | true
+}
+
+data Include { from: Node, to: Node }
+
+// The link leads to `linked`, if there's a link at all. Returns what's said of each spared file.
+fn spared_by_model(written: [Include], linked: Node?) -> Map<Node, Text> {
+  present = Node.all.filter(node => node != :stranded_link or linked is not none)
+  var spared = Map<Node, Text>()
+  if linked is some(target) and target.status is "dead" | "stranded" {
+    spared[target] = "the link link_windows.h leads to the same file, and isn't dead"
+  }
+
+  var reached = Set<Node>()
+  for _ in 0..=2 * present.size {  // Each round that matters spares or reaches another file.
+    for target in present {
+      for includer in reverse present {
+        status = if spared.has(includer) { "undecided" } else { includer.status }
+        contents = if includer == :stranded_link { linked else includer } else { includer }
+        names_it = written.any(include => {
+          include.from == contents and base_name(include.to.path) == base_name(target.path)
+        })
+
+        if not names_it or includer == target or status == "dead" { continue }
+        if not (includer.is_searched or reached.has(includer)) { continue }
+        reached.add(target)
+        if target.status == "dead" or (target.status == "stranded" and status != "stranded") {
+          spared[target] = "{includer.path} includes it"
+        }
+      }
+    }
+  }
+
+  spared
+}
+
+test "includes spare just what a slow model does" (drawn: [Include?; 12], link_to: Node?) {
+  written = drawn.filter_map(include => include)
+  linked = if link_to == :stranded_link { none } else { link_to }
+  write("p.go", "package p")
+  for node in Node.all {
+    if node == :stranded_link { continue }
+    top = if node == :dead_cgo { "package p\nimport \"C\"\n" } else { "package p\n" }
+    directives = written
+      .filter(include => include.from == node)
+      .map(include => "#include <{include.to.path}>\n")
+    write(node.path, "{top}/*\n{directives.join("")}*/\n")
+  }
+
+  if linked is some(target) {
+    file_details.make_symlink(system.any_path(target.path), "src/link_windows.h")
+  }
+
+  spared = spared_by_model(written, linked)
+  for finding in findings(all_sources: true) {
+    node = Node.all.first_where(node => node.path == finding.name) else continue
+    if spared.get(node) is some(explanation) {
+      expect (finding.status, finding.explanation) == (:undecided, explanation)
+    } else {
+      expect finding.status.name == node.status
+    }
+  }
+}
