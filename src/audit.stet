@@ -61,9 +61,30 @@ fn is_go_file(entry: io.WalkEntry) -> Bool {
   entry.stat.kind != :folder and entry.name.ends_with(".go")
 }
 
+// Whether the Go files were read from entries in this folder, and there's at least one.
+spec fn come_from(go_files: [GoFile], folder: Text, entries: [io.WalkEntry]) -> Bool {
+  not go_files.is_empty() and every file in go_files {
+    any read_go_file(entry) returned read {
+      read == file and entries.has(entry) and is_go_file(entry) and folder_of(entry.name) == folder
+    }
+  }
+}
+
+spec fn is_read_into(entry: io.WalkEntry, go_files: [GoFile]) -> Bool {
+  any read_go_file(read) returned file { read == entry and go_files.has(file) }
+}
+
 // Returns the package in each folder that has both a Go file and a companion that's to be judged.
 fn read_packages(entries: [io.WalkEntry], question: Question) -> Map<Text, Package> {
   claim every _, package in result { package.is_for(question.kept, question.dropped) }
+
+  // A package has every Go file of its folder, and no others.
+  claim every folder, package in result { come_from(package.go_files, folder, entries) }
+  claim every entry in entries {
+    if is_go_file(entry) and result.get(folder_of(entry.name)) is some(package) {
+      is_read_into(entry, package.go_files)
+    }
+  }
 
   if not question.all_sources { return Map() }
 
@@ -75,7 +96,17 @@ fn read_packages(entries: [io.WalkEntry], question: Question) -> Map<Text, Packa
   }
 
   var go_files = Map<Text, List<GoFile>>()
-  for entry in entries {
+  for at, entry in entries {
+    invariant every folder, files in go_files {
+      wanted.has(folder) and come_from(files, folder, entries)
+    }
+
+    invariant every done in entries[..at] {
+      if is_go_file(done) and wanted.has(folder_of(done.name)) {
+        go_files.get(folder_of(done.name)) is some(files) and is_read_into(done, files)
+      }
+    }
+
     if is_go_file(entry) and wanted.has(folder_of(entry.name)) {
       go_files.get_or_insert(folder_of(entry.name), []).push(read_go_file(entry))
     }
@@ -83,6 +114,10 @@ fn read_packages(entries: [io.WalkEntry], question: Question) -> Map<Text, Packa
 
   var packages = Map<Text, Package>()
   for folder, files in go_files {
+    invariant every name, package in packages {
+      go_files.get(name) == package.go_files and package.is_for(question.kept, question.dropped)
+    }
+
     packages[folder] = Package.of(files, question.kept, question.dropped, question.max_steps)
   }
 
@@ -91,6 +126,7 @@ fn read_packages(entries: [io.WalkEntry], question: Question) -> Map<Text, Packa
 
 fn package_of(name: Str, packages: Map<Text, Package>) -> read Package? {
   from packages
+  claim if result is some(package) { packages.get(folder_of(name)) == package }
 
   if is_companion(name) { packages.get(folder_of(name)) } else { none }
 }
@@ -365,6 +401,14 @@ pub fn audit(folder: Path, shown_folder: Str, question: Question) -> List<Findin
   claim if succeeds {
     every finding in result {
       if finding.is_deletable() { finding.is_printed_exactly(shown_folder) }
+    }
+  }
+
+  // A companion is judged with the package that was read for its own folder.
+  claim before examine_file(entry, package, _) {
+    any read_packages(listed, _) returned packages {
+      (any io.walk(_, _, _) returned entries { entries == listed })
+        and package == package_of(entry.name, packages)
     }
   }
 

@@ -61,7 +61,19 @@ fn Choices.of(go_files: [GoFile], platform: Platform, max_steps: Size) -> Choice
   claim result.stand_for(go_files, platform)
 
   var distinct = Set<Condition>()
-  for file in go_files {
+  for at, file in go_files {
+    invariant every done in go_files[..at] {
+      if done.condition is some(known) {
+        any choice in distinct { agree(choice, known, platform) }
+      }
+    }
+
+    invariant every choice in distinct {
+      any other in go_files {
+        other.condition is some(known) and agree(choice, known, platform)
+      }
+    }
+
     if file.condition is some(known) { distinct.add(search.left_open(known, platform)) }
   }
 
