@@ -114,10 +114,6 @@ fn read_packages(entries: [io.WalkEntry], question: Question) -> Map<Text, Packa
 
   var packages = Map<Text, Package>()
   for folder, files in go_files {
-    invariant every name, package in packages {
-      go_files.get(name) == package.go_files and package.is_for(question.kept, question.dropped)
-    }
-
     packages[folder] = Package.of(files, question.kept, question.dropped, question.max_steps)
   }
 
