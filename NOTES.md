@@ -1,10 +1,9 @@
 # Notes
 
 ## Open questions about the spec
-- **Should other ways to pull in a file count as includes?** Only the ticket's `#include` and
-  `#import` lines do. So a file can be called dead though a build reads it by `#include_next`,
-  `#embed`, an assembler's `.include` or `.incbin`, Fortran's `include` or SWIG's `%include`, or by
-  an `#include` that has a comment or a line break before its name. README.md gives this as a limit.
+- **Should a folder that can't be read lose its line if it's left out, or is in one that is?** For
+  now it's still undecided, as in any skipped folder, so the exit code is 1. That line is the only
+  warning that a link or an includer in it wasn't seen, and may need a file that's called dead.
 
 ## Rules that must always hold
 1. A file is never called dead while some supported platform, with some choice of its custom tags,
@@ -23,6 +22,7 @@
 9. The path on a dead or stranded line is exactly that file's path.
 10. The example for an assembly, C or other companion file satisfies its own conditions, and those
     of a .go file in its folder.
+11. No file in a folder that's left out is ever offered for deletion.
 
 ## Other rules
 - A tag that Go sets by itself, such as `cgo` or `go1.21`, is never guessed. A file that hangs on
@@ -40,7 +40,8 @@
   tag for a release. So `go1.20.14` has to be written `go1.20`.
 - `boringcrypto` is read as `goexperiment.boringcrypto`, as Go reads it, in constraints and in the
   table. Examples and explanations use the longer name, which is the one that `-tags` needs.
-- Tests and the files in vendor/ are judged too. Without `--all-sources`, only .go files are.
+- Tests are judged too, and so is vendor/ unless it's left out. Without `--all-sources`, only .go
+  files are.
 - A //go:build line overrides any +build lines. Two //go:build lines are malformed, and so is a
   +build line with a bad term, though Go itself reads that term as `ignore`.
 - A file with a malformed constraint is undecided even if its name alone rules it out. So is one
@@ -55,7 +56,8 @@
   The same goes for the name at the end of any link that isn't itself named as a source file: .go,
   or with `--all-sources`, any ending that's judged.
 - Links in a skipped folder get no line, but spare files as the others do, since Go can import a
-  package from there. A companion link that gets no line is judged by its own conditions alone.
+  package from there. A companion link is judged by its own conditions alone if Go's ./... passes
+  over its folder, or there's no Go file beside it.
 - A file only embeds if it imports "embed", or isn't valid Go up to the end of its imports. One
   that's dead by its own conditions embeds nothing, even if it's spared. A link embeds from its own
   folder.
@@ -80,3 +82,8 @@
 - An include's last part follows its last `/`. If it has a `\`, the name after that is reached too,
   as on Windows. A CR alone ends a line, and a byte-order mark may come first, as compilers allow.
 - An include that reaches a link spares the link and its file.
+- A folder that's left out is still built, so its links, embeds and includes still spare files
+  outside it. Its includers have no line, so they count as undecided, even those that would be dead.
+- `--leave-out` takes off one `./` and one `/`, and tidies nothing else. So `a//b`, `a/./b` and
+  `a/.` are refused. So is a name that isn't there, even inside a skipped or left-out folder, and
+  one inside a folder that can't be read. Control characters in the message are escaped.
