@@ -9,6 +9,7 @@ import ./explain
 import ./findings { Finding, Status, base_name, folder_of, only_spares }
 import ./go_syntax { GoSyntax }
 import ./includes { Includes }
+import ./left_out { LeftOut }
 import ./links
 import ./needs { Needs }
 import ./packages { GoFile, Package, is_dead_beside, is_valid_beside }
@@ -21,6 +22,7 @@ pub data Question {
   dropped: List<Platform>,
   max_steps: Size,
   all_sources: Bool = false,
+  left_out: LeftOut = LeftOut.of([]),
 }
 
 fn Question.covers(self, name: Str) -> Bool {
@@ -37,7 +39,15 @@ fn is_in_skipped_folder(name: Str) -> Bool {
   parent.split('/').any(folder => is_skipped_folder(folder))
 }
 
-// Whether a file or a link gets a line in the report. A companion only does if it has a package.
+// Returns the explanation on a folder's skipped line, if it gets one.
+fn why_skipped(folder: Str, left_out: LeftOut) -> Str? {
+  if is_in_skipped_folder(folder) or left_out.hides(folder) { return none }
+  if is_skipped_folder(folder) { return "Go's ./... passes over this folder" }
+  if left_out.has(folder) { "left out by --leave-out" } else { none }
+}
+
+// Whether a file or a link gets a line in the report, unless it's left out. A companion only does
+// if it has a package.
 fn is_reported(name: Str, package: read Package?) -> Bool {
   package is not none or (name.ends_with(".go") and not is_in_skipped_folder(name))
 }
@@ -246,7 +256,8 @@ fn examine_source(name: Str, source: [u8], package: read Package?, question: Que
 fn examine_file(entry: io.WalkEntry, package: read Package?, question: Question) -> Finding {
   proved require suits(package, question)
   claim result.name == entry.name and result.is_link == (entry.stat.kind is :link)
-  claim result.has_line == is_reported(entry.name, package)
+  claim result.has_line
+    == (is_reported(entry.name, package) and not question.left_out.hides(entry.name))
 
   // Whatever its status, a source file's finding says which file it is, if that could be found.
   claim if question.covers(entry.name) { io.stat(entry.path) called }
@@ -270,7 +281,7 @@ fn examine_file(entry: io.WalkEntry, package: read Package?, question: Question)
     }
 
   is_link = entry.stat.kind == :link
-  has_line = is_reported(entry.name, package)
+  has_line = is_reported(entry.name, package) and not question.left_out.hides(entry.name)
   lost_target = if is_link { target_name(entry.path) } else { none }
 
   // A link with any other name only matters as a step on the way from one that Go compiles.
@@ -343,7 +354,8 @@ pub fn audit(folder: Path, shown_folder: Str, question: Question) -> List<Findin
     every finding in result { is_examined(finding) }
   }
 
-  // Every Go file in the listing is examined and reported, unless it's in a skipped folder.
+  // Every Go file in the listing is examined, unless Go passes over its folder. It's then reported,
+  // unless it's left out.
   claim if succeeds {
     any io.walk(_, _, _) returned entries {
       every entry in entries {
@@ -436,14 +448,11 @@ pub fn audit(folder: Path, shown_folder: Str, question: Question) -> List<Findin
 
     package = package_of(entry.name, packages)
     if entry.stat.kind == :folder {
-      if is_skipped_folder(entry.name) and not is_in_skipped_folder(entry.name) {
-        findings.push(Finding {
-          name: entry.name,
-          status: :skipped,
-          explanation: "Go's ./... passes over this folder",
-        })
+      if why_skipped(entry.name, question.left_out) is some(explanation) {
+        findings.push(Finding { name: entry.name, status: :skipped, explanation })
       }
     } else if entry.stat.kind == :link or is_reported(entry.name, package) {
+      // A file that's left out is examined too, since it may embed a link to one that isn't.
       findings.push(examine_file(entry, package, question))
     }
   }

@@ -22,7 +22,7 @@ pub data Finding {
   explanation: Text,
   file: FileId? = none,
   is_link: Bool = false,
-  has_line: Bool = true,            // Some links are only examined for the sake of their files.
+  has_line: Bool = true,            // Some files are only examined for the sake of others.
   lost_target: Text? = none,        // the last name in a link that wasn't followed
   embed_patterns: List<Text> = [],  // from its //go:embed lines, unless it's dead by its conditions
 }

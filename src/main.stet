@@ -1,4 +1,4 @@
-// unbuilt SOURCE PLATFORMS [--drop NAME]... [--max-steps N] [--all-sources]
+// unbuilt SOURCE PLATFORMS [--drop NAME]... [--max-steps N] [--all-sources] [--leave-out FOLDER]...
 //
 // Prints a line for each Go file below SOURCE, which says whether any platform would compile it.
 import cli
@@ -6,6 +6,7 @@ import io
 import system
 import ./audit { Question }
 import ./findings { Finding, Status }
+import ./left_out { LeftOut }
 import ./platform_table
 import ./platforms { Platform }
 
@@ -23,10 +24,15 @@ data Options {
   drop: List<Text>,          // show what dropping this platform would strand
   max_steps: Size = 10_000,  // give up on a file and platform after this many guesses
   all_sources: Bool,         // judge assembly, C and other such files too
+  leave_out: List<Text>,     // leave this folder below SOURCE out of the report
 }
 
 Options is cli.Cli {
-  source as "SOURCE", platforms as "PLATFORMS", drop as "--drop NAME", max_steps as "--max-steps N"
+  source as "SOURCE",
+  platforms as "PLATFORMS",
+  drop as "--drop NAME",
+  max_steps as "--max-steps N",
+  leave_out as "--leave-out FOLDER"
 }
 
 type BadInput { message: Text }
@@ -70,13 +76,17 @@ fn split(all: [Platform], drop: [Text], max_steps: Size) -> Question {
 }
 
 fn read_question(options: Options) -> Question {
-  // The question is about the whole table that's in the file, and the drops that were asked for.
+  // The question is about the whole table that's in the file, and the options that were given.
   claim if succeeds {
     any io.read_text(path, _) returned text {
       path == options.platforms.path()
         and platform_table.parse(text) returns all
         and split(all, options.drop, options.max_steps) returns question
-        and identical(result, Question { ..question, all_sources: options.all_sources })
+        and identical(result, Question {
+          ..question,
+          all_sources: options.all_sources,
+          left_out: LeftOut.of(options.leave_out),
+        })
     }
   }
 
@@ -85,7 +95,11 @@ fn read_question(options: Options) -> Question {
     fail BadInput { message: "{options.platforms.text()}: {e.message()}" }
   }
 
-  Question { ..split(all, options.drop, options.max_steps), all_sources: options.all_sources }
+  Question {
+    ..split(all, options.drop, options.max_steps),
+    all_sources: options.all_sources,
+    left_out: LeftOut.of(options.leave_out),
+  }
 }
 
 fn summary(findings: [Finding], has_drop: Bool) -> Text {

@@ -1,0 +1,21 @@
+// The folders that --leave-out keeps out of the report.
+
+// Each folder's path below the source folder, and its name as it was typed.
+pub type LeftOut { folders: Map<Text, Text> }
+
+pub fn LeftOut.of(names: [Text]) -> LeftOut {
+  var folders = Map<Text, Text>()
+  for typed in names { folders[typed.trim_prefix("./").trim_suffix("/")] = typed }
+  LeftOut { folders }
+}
+
+pub fn LeftOut.has(self, folder: Str) -> Bool { @folders.has(folder) }
+
+// Whether the path is inside one of the folders, at any depth.
+pub fn LeftOut.hides(self, path: Str) -> Bool {
+  for at, byte in path.bytes {
+    if byte == '/' and @has(path[..at]) { return true }
+  }
+
+  false
+}
