@@ -347,7 +347,7 @@ fn spare_misprinted(edit findings: List<Finding>, shown_folder: Str) {
 }
 
 // Returns the findings in order of name, for a report whose paths begin with `shown_folder`. Fails
-// only if the folder itself can't be read.
+// only if the folder itself can't be read, or one that's to be left out isn't found in it.
 pub fn audit(folder: Path, shown_folder: Str, question: Question) -> List<Finding> {
   // All advice comes unchanged from examining that file in this folder, with this question.
   claim if succeeds {
@@ -433,6 +433,7 @@ pub fn audit(folder: Path, shown_folder: Str, question: Question) -> List<Findin
     findings.push(undecided(name, "the folder can't be read: {e.reason}"))
   })
 
+  question.left_out.check(entries)
   packages = read_packages(entries, question)
   for at, entry in entries {
     invariant every examine_file(_, _, _) returned examined { findings.has(examined) }

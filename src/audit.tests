@@ -14,13 +14,14 @@ fn disk_with_sources() -> FakeDisk {
 with Fs, Disk, FileInfo, FileControl = disk_with_sources()
 
 // Audits src for Linux, with Windows dropped.
-fn findings(all_sources: Bool = false) -> List<Finding> {
+fn findings(all_sources: Bool = false, leave_out: [Text] = []) -> List<Finding> {
   all = platform_table.parse("linux | linux/amd64 | |\nwindows | windows/amd64 | |")
   audit("src", "src", Question {
     kept: copy all[..1],
     dropped: copy all[1..],
     max_steps: 100,
     all_sources,
+    left_out: LeftOut.of(leave_out),
   })
 }
 
@@ -443,6 +444,15 @@ test "an include is followed through a link that leaves the folder and comes bac
   write("lib/c.c", "#include <x.inc>")
   file_details.make_symlink("../src/b.inc", "src/x.inc")
   expect verdict_on("a_plan9.go") == "undecided: b.inc includes it"
+}
+
+// From here on, folders are left out.
+
+test "a link can't be left out, and nor can a path through one" {
+  write("sub/deep/c.go")
+  file_details.make_symlink("sub", "src/link")
+  typed = each("link", "link/", "link/deep")
+  expect findings(leave_out: [typed]) fails left_out.NoSuchFolder { .. }
 }
 
 // From here on, a slow model follows generated includes by the ticket's rules. These are its files,

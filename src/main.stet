@@ -6,7 +6,7 @@ import io
 import system
 import ./audit { Question }
 import ./findings { Finding, Status }
-import ./left_out { LeftOut }
+import ./left_out { LeftOut, NoSuchFolder }
 import ./platform_table
 import ./platforms { Platform }
 
@@ -151,7 +151,11 @@ fn main() -> u8 {
   options = cli.read<Options>("unbuilt") catch e { return cli.report(e) }
   question = read_question(options) catch e { return report_error(2, e.message) }
   findings = audit.audit(options.source.path(), options.source.text(), question) catch e {
-    return report_error(2, e.unquoted())
+    return report_error(2, match e {
+      io.Error(error) => error.unquoted()
+      NoSuchFolder(folder) =>
+        "--leave-out {folder.typed}: it names no folder below the source folder"
+    })
   }
 
   print_findings(findings, options.source.text()) catch e {

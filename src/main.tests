@@ -597,6 +597,27 @@ test "leaving out a folder that's already skipped changes nothing" with scenario
   expect run.stderr == "1 live, 0 dead, 0 undecided\n"
 }
 
+fn no_folder(typed: Str) -> CommandResult {
+  refusal("--leave-out {typed}: it names no folder below the source folder")
+}
+
+test "only a folder below the source folder can be left out" with scenarios {
+  sources = [
+    ("a.go", "package p\n"),
+    ("old_plan9.go", "package p\n"),
+    ("testdata/t.go", "package p\n"),
+    ("vendor/v_plan9.go", "package p\n"),
+    ("vendor/x/v.go", "package p\n"),
+  ]
+  missing = ["vendr", "./vendr/", "Vendor", "vend*", "x", "src/vendor", "vendor/y", "testdata/y"]
+  files = ["old_plan9.go", "old_plan9.go/", "testdata/t.go"]
+  not_below = ["/vendor", ".//vendor", "../src/vendor", "vendor/x/..", "..", ".", "./", "/", ""]
+  untidy = ["././vendor", "vendor//", "vendor//x", "vendor/./x", "vendor/."]
+  typed = each(missing[..] + files + not_below + untidy)
+  others = each("", "--leave-out vendor")
+  expect run_on(two_rows, sources, "{others} --leave-out={typed}") == no_folder(typed)
+}
+
 test "--help describes --leave-out" with scenarios {
   with_tool(() => {
     expect run_command("--help").stdout
