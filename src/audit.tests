@@ -167,7 +167,10 @@ table Ending | text: Str {
 
 data Link { place: Place, ending: Ending, leaves_folder: Bool }
 
-test "the advice breaks no chain of links that Go compiles" (links: [Link?; 4]) {
+test "the advice breaks no chain of links that Go compiles" (
+  links: [Link?; 4],
+  leaves_out_sub: Bool,
+) {
   Fs.files["src/unused_plan9.go"] = copy "package p".bytes
 
   // Each link leads to the one before it, and the first leads to a file that's dead by its name.
@@ -187,7 +190,7 @@ test "the advice breaks no chain of links that Go compiles" (links: [Link?; 4]) 
     if link.ending is :kept { needed_after_drop = chain.size }
   }
 
-  report = findings()
+  report = findings(leave_out: if leaves_out_sub { ["sub"] } else { [] })
   expect report.any(finding => finding.name == "unused_plan9.go" and finding.status == :dead)
   for finding in report {
     expect not (finding.status == :dead and chain[..needed_today].has(finding.name))
@@ -453,6 +456,111 @@ test "a link can't be left out, and nor can a path through one" {
   file_details.make_symlink("sub", "src/link")
   typed = each("link", "link/", "link/deep")
   expect findings(leave_out: [typed]) fails left_out.NoSuchFolder { .. }
+}
+
+// Returns the report with sub left out. Only an undecided file's explanation is given.
+fn without_sub(all_sources: Bool = false) -> List<Text> {
+  findings(all_sources, leave_out: ["sub"]).map(finding => {
+    said = if finding.status == :undecided { finding.explanation[..] } else { finding.status.name }
+    "{finding.name}: {said}"
+  })
+}
+
+test "a link that's left out still spares its file, unless it's dead by its own name" {
+  (link, target, expected) = each(
+    ("x.go", "../a_plan9.go", "the link sub/x.go leads to the same file, and isn't dead"),
+    (
+      "x.go",
+      "../../src/a_plan9.go",
+      "the link sub/x.go wasn't followed, and may lead to this file",
+    ),
+    ("x_aix.go", "../a_plan9.go", "dead"),
+  )
+  file_details.make_symlink(system.any_path(target), system.any_path("src/sub/{link}"))
+  expect without_sub() == ["a_plan9.go: {expected}", "sub: skipped"]
+}
+
+test "a link into a folder that's left out keeps its own line" {
+  file_details.make_symlink("sub/b_windows.go", "src/x.go")
+  write("sub/c.go", "package p")
+  file_details.make_symlink("sub/c.go", "src/y_aix.go")
+  expect without_sub() == ["a_plan9.go: dead", "sub: skipped", "x.go: live", "y_aix.go: dead"]
+}
+
+test "an embedder that's left out still spares a file outside, through a link" {
+  file_details.make_symlink("../a_plan9.go", "src/sub/x_aix.go")
+  write_embedder("sub/main.go", "x_aix.go")
+  expect without_sub()
+    == ["a_plan9.go: the link sub/x_aix.go leads to the same file, and isn't dead", "sub: skipped"]
+}
+
+test "an includer that's left out counts as undecided, whatever its own conditions" {
+  name = each("sub/c.s", "sub/c_windows.s", "sub/c_aix.s", "sub/c.go")
+  write("sub/p.go", "package p")
+  write(name, "/*\n#include <a_plan9.go>\n#include <d_windows.go>\n*/\npackage p\nimport \"C\"")
+  write("d_windows.go", "package p")
+  expect without_sub(all_sources: true)
+    == ["a_plan9.go: {name} includes it", "d_windows.go: {name} includes it", "sub: skipped"]
+}
+
+test "a chain of includes is followed through a folder that's left out" {
+  write("lib/c.c", "#include <table.inc>")
+  write("sub/table.inc", "#include <a_plan9.go>")
+  expect without_sub(all_sources: true) == ["a_plan9.go: sub/table.inc includes it", "sub: skipped"]
+}
+
+test "in a folder that's left out, only a folder that can't be read is undecided" {
+  file_details.chmod("src/sub/b_windows.go", 0)
+  file_details.make_symlink("nowhere.go", "src/sub/x.go")
+  expect without_sub() == ["a_plan9.go: dead", "sub: skipped"]
+  io.make_folders("src/sub/locked")
+  file_details.chmod("src/sub/locked", 0)
+  expect without_sub()[1..]
+    == ["sub: skipped", "sub/locked: the folder can't be read: access is denied"]
+}
+
+table Folder    | path: Str        | is_skipped: Bool {
+  top           | "v"              | false
+  inner         | "v/v"            | false
+  innermost     | "v/v/é"          | false
+  longer        | "vv"             | false
+  sorted_before | "v-old"          | false
+  parent        | "cmd"            | false
+  namesake      | "cmd/v"          | false
+  data_inside   | "v/testdata"     | true
+  below_data    | "v/testdata/pkg" | true
+  hidden        | ".v"             | true
+}
+
+data Named { folder: Folder, has_dot: Bool, has_slash: Bool }
+
+fn Named.typed(self) -> Text {
+  "{if @has_dot { "./" } else { "" }}{@folder.path}{if @has_slash { "/" } else { "" }}"
+}
+
+test "leaving folders out changes just what the ticket says" (drawn: [Named?; 4], all: Bool) {
+  for folder in Folder.all {
+    for name in ["a.go", "a_aix.go", "a_windows.go", "a_aix.s"] {
+      write("{folder.path}/{name}", "package p")
+    }
+
+    write("{folder.path}/typo.go", "//go:build (\npackage p")
+  }
+
+  named = drawn.filter_map(name => name)
+  paths = named.filter(name => not name.folder.is_skipped).map(name => name.folder.path)
+  var expected = findings(all_sources: all)
+  for path in paths {
+    expected.push_unique(Finding {
+      name: path,
+      status: :skipped,
+      explanation: "left out by --leave-out",
+    })
+  }
+
+  expected.retain(finding => not paths.any(path => finding.name.starts_with("{path}/")))
+  expect findings(all_sources: all, leave_out: named.map(name => name.typed()))
+    == expected.sorted_by(finding => finding.name[..])
 }
 
 // From here on, a slow model follows generated includes by the ticket's rules. These are its files,
