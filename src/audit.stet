@@ -372,6 +372,17 @@ pub fn audit(folder: Path, shown_folder: Str, question: Question) -> List<Findin
     }
   }
 
+  // No file that's left out is judged, and each folder that's left out is one in the listing.
+  claim if succeeds {
+    every finding in result {
+      if finding.status is :live | :dead | :stranded { not question.left_out.hides(finding.name) }
+    }
+  }
+
+  claim if succeeds {
+    any io.walk(_, _, _) returned entries { question.left_out.is_among(entries) }
+  }
+
   // Deleting the dead and stranded files breaks no link that Go may compile, or pass through.
   claim if succeeds {
     any io.walk(_, _, _) returned entries {
@@ -470,6 +481,17 @@ pub fn audit(folder: Path, shown_folder: Str, question: Question) -> List<Findin
   }
 
   links.spare_linked(edit findings)
+  prove every finding in findings { is_examined(finding) }
+  prove every examine_file(_, _, _) returned examined {
+    if examined.has_line { not question.left_out.hides(examined.name) }
+  }
+
+  prove every finding in findings {
+    if finding.has_line and finding.status is :live | :dead | :stranded {
+      not question.left_out.hides(finding.name)
+    }
+  }
+
   prove every examine_file(_, _, _) returned link {
     every finding in findings {
       if link.needs(finding) { not finding.is_deletable() }

@@ -6,7 +6,7 @@ import io
 import system
 import ./audit { Question }
 import ./findings { Finding, Status }
-import ./left_out { LeftOut, NoSuchFolder }
+import ./left_out { LeftOut, NoSuchFolder, is_bare, is_inside, spells }
 import ./platform_table
 import ./platforms { Platform }
 
@@ -135,7 +135,22 @@ fn main() -> u8 {
     }
   }
 
-  // What's printed is the audit of the folder, the table and the drops on the command line.
+  // No file in a folder that --leave-out names is offered for deletion.
+  claim before print_findings(printed, _) {
+    any cli.read<Options>(_, _, _, _, _) returned options {
+      every typed in options.leave_out {
+        every folder: Text {
+          if is_bare(folder) and spells(typed, folder) {
+            every finding in printed {
+              not (finding.is_deletable() and is_inside(finding.name, folder))
+            }
+          }
+        }
+      }
+    }
+  }
+
+  // What's printed is the audit of the folder, the table and the options on the command line.
   claim before print_findings(printed, shown) {
     any cli.read<Options>(_, _, _, _, _) returned options {
       shown == options.source.text() and any audit.audit(folder, _, question) returned findings {
