@@ -232,6 +232,43 @@ test "a custom feature in the * row only reaches its own architecture, if any" w
   ]
 }
 
+test "a row for old machines doesn't get the * row's feature" with scenarios {
+  rows = """
+    *   |             | go1.26 amd64.v3 |
+    new | linux/amd64 |                 |
+    old | linux/amd64 | amd64.v1        |
+    """
+  run = run_on(rows, [("fast.go", tagged("amd64.v3")), ("slow.go", tagged("amd64 && !amd64.v3"))])
+  expect run.exit_code == 1
+  expect run.stdout.lines() == [
+    "live\tsrc/fast.go\tnew (linux/amd64) with no custom tags",
+    "undecided\tsrc/slow.go\ton old, the table has to say how Go sets amd64.v3",
+  ]
+}
+
+test "a row's own feature counts however it's listed, and the other tags still come"
+    with scenarios {
+  rows = """
+    *   |             | go1.26 amd64.v2 amd64.v3 386.sse2 | extra
+    old | linux/amd64 | !amd64.v3                         |
+    new | linux/amd64 | !arm64.v9.0                       |
+    pc  | linux/386   |                                   | 386.softfloat
+    """
+  run = run_on(rows, [
+    ("base.go", tagged("amd64 && !amd64.v2")),
+    ("extra.go", tagged("amd64 && !amd64.v3 && extra && go1.26")),
+    ("mid.go", tagged("amd64.v2")),
+    ("soft.go", tagged("386 && !386.sse2")),
+  ])
+  expect run.exit_code == 1
+  expect run.stdout.lines() == [
+    "undecided\tsrc/base.go\ton old, the table has to say how Go sets amd64.v2",
+    "live\tsrc/extra.go\told (linux/amd64) with extra",
+    "live\tsrc/mid.go\tnew (linux/amd64) with no custom tags",
+    "undecided\tsrc/soft.go\ton pc, the table has to say how Go sets 386.sse2",
+  ]
+}
+
 test "a row can't have another architecture's feature" with scenarios {
   tags = each("go1.26 | amd64.v3", "amd64.v3 |")
   expect run_on(server_row + "arm | linux/arm64 | {tags}\n", [("a.go", "package p\n")])
