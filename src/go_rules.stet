@@ -31,6 +31,11 @@ pub spec fn is_up_to_go(tag: Text, architecture: Text) -> Bool {
     or tag.starts_with(architecture + ".")  // GOAMD64, GOARM and the like
 }
 
+// Whether the tag begins with this GOARCH and a dot, as amd64.v3 does for amd64.
+pub spec fn is_own_feature(tag: Text, architecture: Text) -> Bool {
+  tag.cut('.') is (owner, some(_)) and owner == architecture
+}
+
 // Whether the tag begins with another GOARCH and a dot, as amd64.v3 does for arm64.
 pub spec fn is_foreign_feature(tag: Text, architecture: Text) -> Bool {
   tag.cut('.') is (owner, some(_)) and is_architecture(owner) and owner != architecture

@@ -169,6 +169,18 @@ fn parse_platform(name: Str, target: Str, own: Tags, shared: Tags) -> Platform {
     }
   }
 
+  // A row that lists a feature of its own architecture never gets one from the * row.
+  claim if succeeds {
+    every feature, _ in own.listed {
+      every tag, setting in result.listed {
+        if go_rules.is_own_feature(feature, result.architecture)
+            and go_rules.is_own_feature(tag, result.architecture) {
+          own.listed.get(tag) == setting
+        }
+      }
+    }
+  }
+
   if name.words().count() != 1 or name.has(',') { fail Problem.bad_name(name) }
 
   (system, some(architecture)) = target.cut('/') else fail Problem.bad_target(target)

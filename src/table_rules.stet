@@ -50,13 +50,26 @@ spec fn mentions(row: [u8], tag: Text) -> Bool {
   says(row, tag, :on) or says(row, tag, :off) or says(row, tag, :custom)
 }
 
-// Whether the platform is just what its row says, with the * row filling in all the rest but other
-// architectures' features, and nothing that they say about a tag is overruled.
+spec fn lists_own_feature(row: [u8], architecture: Text) -> Bool {
+  any tag: Text {
+    go_rules.is_own_feature(tag, architecture) and mentions(row, tag)
+  }
+}
+
+// Whether the * row has no say in how this row sets the tag.
+spec fn decides_alone(row: [u8], architecture: Text, tag: Text) -> Bool {
+  mentions(row, tag)
+    or go_rules.is_foreign_feature(tag, architecture)
+    or (go_rules.is_own_feature(tag, architecture) and lists_own_feature(row, architecture))
+}
+
+// Whether the platform is just what its row says, with the * row filling in where it has a say, and
+// nothing that they say about a tag is overruled.
 pub spec fn describes(row: [u8], shared: [u8], platform: Platform) -> Bool {
   cell(row, 0) == platform.name
     and cell(row, 1) == platform.system + "/" + platform.architecture
     and (every tag: Text {
-      is_own = mentions(row, tag) or go_rules.is_foreign_feature(tag, platform.architecture)
+      is_own = decides_alone(row, platform.architecture, tag)
       every setting: Setting {
         (platform.listed.get(tag) == setting)
           == says(if is_own { row } else { shared }, tag, setting)
