@@ -23,6 +23,7 @@
 10. The example for an assembly, C or other companion file satisfies its own conditions, and those
     of a .go file in its folder.
 11. No file in a folder that's left out is ever offered for deletion.
+12. A row that lists features of its own architecture never gets one from the `*` row.
 
 ## Other rules
 - A tag that Go sets by itself, such as `cgo` or `go1.21`, is never guessed. A file that hangs on

@@ -54,6 +54,13 @@ pub fn is_foreign_feature(tag: Text, architecture: Text) -> Bool {
   is_architecture(owner) and owner != architecture
 }
 
+pub fn is_own_feature(tag: Text, architecture: Text) -> Bool {
+  claim result == go_rules.is_own_feature(tag, architecture)
+
+  (owner, some(_)) = tag.cut('.') else return false
+  owner == architecture
+}
+
 // Go has two names for one tag, and only looks for the newer one among the tags that are on.
 pub fn current_name(tag: Str) -> Text {
   if tag == "boringcrypto" { "goexperiment.boringcrypto" } else { tag }

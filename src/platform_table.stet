@@ -149,6 +149,27 @@ fn parse_tags(implied: [Str], custom: [Str]) -> Tags {
   tags
 }
 
+spec fn Tags.has_feature_of(self, architecture: Text) -> Bool {
+  any tag, _ in @listed { go_rules.is_own_feature(tag, architecture) }
+}
+
+// Returns the * row's tags that reach a row. A row with features of its own is for other machines.
+fn inherited_tags(shared: Tags, own: Tags, architecture: Text) -> Map<Text, Setting> {
+  claim every tag: Text {
+    is_withheld = go_rules.is_foreign_feature(tag, architecture)
+      or (go_rules.is_own_feature(tag, architecture) and own.has_feature_of(architecture))
+    result.get(tag) == if is_withheld { none } else { shared.listed.get(tag) }
+  }
+
+  var listed = shared.listed
+  listed.retain((tag, _) => not go_targets.is_foreign_feature(tag, architecture))
+  if own.listed.any((tag, _) => go_targets.is_own_feature(tag, architecture)) {
+    listed.retain((tag, _) => not go_targets.is_own_feature(tag, architecture))
+  }
+
+  listed
+}
+
 fn parse_platform(name: Str, target: Str, own: Tags, shared: Tags) -> Platform {
   claim if succeeds {
     result.name == name and target == result.system + "/" + result.architecture
@@ -163,6 +184,9 @@ fn parse_platform(name: Str, target: Str, own: Tags, shared: Tags) -> Platform {
     every tag: Text {
       if go_rules.is_foreign_feature(tag, result.architecture) {
         result.listed.get(tag) == own.listed.get(tag) and result.setting(tag) is :off
+      } else if go_rules.is_own_feature(tag, result.architecture)
+          and own.has_feature_of(result.architecture) {
+        result.listed.get(tag) == own.listed.get(tag)
       } else {
         result.listed.get(tag) == (own.listed.get(tag) else shared.listed.get(tag))
       }
@@ -194,8 +218,7 @@ fn parse_platform(name: Str, target: Str, own: Tags, shared: Tags) -> Platform {
     }
   }
 
-  var listed = shared.listed
-  listed.retain((tag, _) => not go_targets.is_foreign_feature(tag, architecture))
+  var listed = inherited_tags(shared, own, architecture)
   spec inherited = listed
   for tag, setting in own.listed {
     invariant every other: Text {
