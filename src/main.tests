@@ -275,6 +275,26 @@ test "a row can't have another architecture's feature" with scenarios {
     == refusal("table: line 2: amd64.v3 is a feature of another GOARCH")
 }
 
+test "a row can't have two releases, and nor can the * row" with scenarios {
+  expect run_on("only | linux/amd64 | go1.20 go1.26 |\n", [("old.go", tagged("!go1.21"))])
+    == refusal("table: line 1: go1.20 and go1.26 are different releases, so give each a row")
+  rows = "* | | go1.26 !cgo go1.22 |\nonly | linux/amd64 | go1.26 |\n"
+  expect run_on(rows, [("a.go", "package p\n")])
+    == refusal("table: line 1: go1.26 and go1.22 are different releases, so give each a row")
+}
+
+test "the same release twice is fine, and a row's replaces the * row's" with scenarios {
+  run = run_on("* | | go1.26 go1.26 |\nnew | linux/amd64 | |\nold | linux/amd64 | go1.20 |\n", [
+    ("new.go", tagged("go1.21")),
+    ("old.go", tagged("!go1.21")),
+  ])
+  expect run.exit_code == 0
+  expect run.stdout.lines() == [
+    "live\tsrc/new.go\tnew (linux/amd64) with no custom tags",
+    "live\tsrc/old.go\told (linux/amd64) with no custom tags",
+  ]
+}
+
 test "a dead line never spells a live file's name" with scenarios {
   run = run_on(server_row, [
     ("a\tb.go", tagged("plan9")),
