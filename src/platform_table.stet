@@ -8,7 +8,7 @@ import ./go_rules
 import ./go_targets
 import ./platforms { Platform, Setting }
 import ./table_rules {
-  cell, describe_all, is_name, is_other_compiler, rows, shared_row, words_reach, words_say,
+  cell, describe_all, is_name, is_other_compiler, rows, shared_row, words_name, words_say,
 }
 
 pub type Problem =
@@ -124,10 +124,7 @@ spec fn Tags.is_from(self, implied: [[u8]], custom: [[u8]]) -> Bool {
     every setting: Setting {
       (@listed.get(tag) == setting) == words_say(implied, custom, tag, setting)
     }
-  })
-    and every number: u64 {
-      (@release is some(release) and release >= number) == words_reach(implied, number)
-    }
+  }) and every number: u64 { (@release == number) == words_name(implied, number) }
 }
 
 fn parse_tags(implied: [Str], custom: [Str]) -> Tags {

@@ -33,17 +33,21 @@ pub spec fn words_say(implied: [[u8]], custom: [[u8]], tag: Text, setting: Setti
     or (setting is :custom and any word in custom { is_name(word, tag) })
 }
 
-// Whether one of the words names this release, or a later one.
-pub spec fn words_reach(words: [[u8]], number: Int) -> Bool {
-  any word in words { go_rules.release(word) is some(named) and named >= number }
+// Whether one of the words names this release.
+pub spec fn words_name(words: [[u8]], number: Int) -> Bool {
+  any word in words { go_rules.release(word) == number }
 }
 
 pub spec fn says(row: [u8], tag: Text, setting: Setting) -> Bool {
   words_say(cell(row, 2).word_list(), cell(row, 3).word_list(), tag, setting)
 }
 
-pub spec fn reaches(row: [u8], number: Int) -> Bool {
-  words_reach(cell(row, 2).word_list(), number)
+spec fn names_release(row: [u8], number: Int) -> Bool {
+  words_name(cell(row, 2).word_list(), number)
+}
+
+spec fn has_release(row: [u8]) -> Bool {
+  any number: u64 { names_release(row, number) }
 }
 
 spec fn mentions(row: [u8], tag: Text) -> Bool {
@@ -77,8 +81,8 @@ pub spec fn describes(row: [u8], shared: [u8], platform: Platform) -> Bool {
     })
     and (every tag, setting in platform.listed { platform.setting(tag) == setting })
     and every number: u64 {
-      (platform.release is some(release) and release >= number)
-        == reaches(if reaches(row, 0) { row } else { shared }, number)
+      (platform.release == number)
+        == names_release(if has_release(row) { row } else { shared }, number)
     }
 }
 
