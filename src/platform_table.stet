@@ -8,7 +8,8 @@ import ./go_rules
 import ./go_targets
 import ./platforms { Platform, Setting }
 import ./table_rules {
-  cell, describe_all, is_name, is_other_compiler, rows, shared_row, words_name, words_say,
+  cell, describe_all, is_name, is_other_compiler, names_release, rows, shared_row, words_name,
+  words_say,
 }
 
 pub type Problem =
@@ -20,6 +21,7 @@ pub type Problem =
   | misplaced_shared_row
   | bad_tag(Text)
   | bad_release(Text)
+  | two_releases(u64, u64)
   | conflicting_tag(Text)
   | set_by_target(Text)
   | foreign_feature(Text)
@@ -37,6 +39,8 @@ fn Problem.message(self) -> Text {
     :misplaced_shared_row => "the * row has to be the first, and have no GOOS/GOARCH"
     :bad_tag(word) => "'{word}' isn't a build tag"
     :bad_release(word) => "'{word}' looks like a release, which has to be written as go1.N"
+    :two_releases(first, second) =>
+      "go1.{first} and go1.{second} are different releases, so give each a row"
     :conflicting_tag(tag) => "{tag} is listed in two ways"
     :set_by_target(tag) => "{tag} is always on for this GOOS/GOARCH"
     :foreign_feature(tag) => "{tag} is a feature of another GOARCH"
@@ -88,12 +92,11 @@ fn Tags.add(edit self, word: Str, setting: Setting) {
   }
 
   claim if succeeds {
-    @release
-      == if go_targets.release_number(word) is some(number) {
-        some(max(number, old @release else 0))
-      } else {
-        old @release
-      }
+    if go_targets.release_number(word) is some(number) {
+      @release == number and (old @release else number) == number
+    } else {
+      @release == old @release
+    }
   }
 
   if not is_tag(word) { fail Problem.bad_tag(word) }
@@ -106,7 +109,8 @@ fn Tags.add(edit self, word: Str, setting: Setting) {
   if (release is not none or is_compiler) and setting != :on { fail Problem.implied_only(tag) }
 
   if release is some(number) {
-    @release = max(number, @release else number)
+    if @release is some(first) and first != number { fail Problem.two_releases(first, number) }
+    @release = number
     return
   }
 
@@ -282,6 +286,7 @@ fn Reader.add_row(edit self, row: Str) {
   }
 
   if @platforms.any(platform => platform.name == name) { fail Problem.repeated_name(name) }
+  prove if tags.release is some(number) { names_release(row, number) }
   @platforms.push(parse_platform(name, target, tags, @shared else Tags {}))
 }
 

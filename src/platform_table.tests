@@ -3,7 +3,7 @@ const sample = """
   *      |             | go1.26 gc   | cgo integration
 
   server | linux/amd64 | !race linux | netgo  # our main one
-  legacy | aix/ppc64   | go1.18 go1.9 gccgo !cgo |
+  legacy | aix/ppc64   | go1.18 gccgo !cgo |
   """
 
 test "a row adds to the * row" {
@@ -81,6 +81,18 @@ test "however a row writes its release, it never gets another one" (minor: u8, p
   row = each("{word} |", "| {word}", "!{word} |")
   platforms = parse("* | | go1.300 |\nlegacy | linux/amd64 | {row}") catch _ { return }
   expect platforms[0].release == u64(minor)
+}
+
+test "a row is refused just if its releases differ" {
+  minors = [each(9, 20), each(9, 20), each(9, 20)]
+  row = "{each("* |", "a | js/wasm")} | {minors.map(minor => "go1.{minor}").join(" cgo ")} |"
+  text = "# releases\n{row}\nb | js/wasm | |"
+  if minors.first_where(minor => minor != minors[0]) is some(other) {
+    expect refusal(text)
+      == "line 2: go1.{minors[0]} and go1.{other} are different releases, so give each a row"
+  } else {
+    expect parse(text)[0].release == u64(minors[0])
+  }
 }
 
 test "a comment doesn't swallow the rows below it if lines end in CR alone" {

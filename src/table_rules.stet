@@ -42,7 +42,7 @@ pub spec fn says(row: [u8], tag: Text, setting: Setting) -> Bool {
   words_say(cell(row, 2).word_list(), cell(row, 3).word_list(), tag, setting)
 }
 
-spec fn names_release(row: [u8], number: Int) -> Bool {
+pub spec fn names_release(row: [u8], number: Int) -> Bool {
   words_name(cell(row, 2).word_list(), number)
 }
 

@@ -8,7 +8,8 @@ library=$(go env GOROOT)/src
 compare() {
   export GOOS="$1" GOARCH="$2" CGO_ENABLED="$3"
   if [ "$CGO_ENABLED" = 1 ]; then cgo=cgo; else cgo='!cgo'; fi
-  implied=$(go list -f '{{join context.ReleaseTags " "}} {{join context.ToolTags " "}}' unsafe)
+  release=$(go list -f '{{join context.ReleaseTags "\n"}}' unsafe | tail -n 1)
+  implied="$release $(go list -f '{{join context.ToolTags " "}}' unsafe)"
   echo "only | $GOOS/$GOARCH | $implied $cgo !race !msan !asan |" > table
   "$PROGRAM" "$library" table > report 2> summary || test $? = 1
 
