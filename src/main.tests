@@ -1,4 +1,5 @@
 // These tests run the real main, and the real Go parser, on a simulated machine.
+import file_details
 import server/scenarios { CommandResult, main_host, run_command, write_file }
 import ./reference/go_build { GoBuild }
 
@@ -108,11 +109,24 @@ test "bad input gives no advice" with scenarios {
   })
 }
 
-// Runs the command on just these files, with the table `rows`.
-fn run_on(rows: Str, sources: [(Str, Str)], options: Str = "") -> CommandResult {
+// Runs the command on just these files, with the table `rows`. Each link is a name and its target.
+fn run_on(
+  rows: Str,
+  sources: [(Str, Str)],
+  options: Str = "",
+  links: [(Str, Str)] = [],
+) -> CommandResult {
   files = sources.map(x => ("src/{x.0}", x.1)) + [("table", rows)]
   var outcome = CommandResult {}
   scenarios.run(main, autostart: false, files: files.map(x => (x.0[..], x.1.bytes)), () => {
+    for (name, target) in links {
+      main_host().edit_disk(disk => {
+        with Fs, Disk, FileInfo, FileControl = edit disk {
+          file_details.make_symlink(system.any_path(target), system.any_path("src/{name}"))
+        }
+      })
+    }
+
     outcome = run_command("src table {options}")
   })
 
@@ -680,6 +694,40 @@ test "--help describes --leave-out" with scenarios {
     expect run_command("--help").stdout
       .contains("--leave-out FOLDER  leave this folder below SOURCE out of the report")
   })
+}
+
+const only_row = "only | linux/amd64 | go1.26 cgo |\n"
+
+// Runs the command on a file for Plan 9, which has a link to it in `folder`.
+fn run_with_link_in(folder: Str, options: Str = "") -> CommandResult {
+  run_on(
+    only_row,
+    sources: [
+      ("app/app.go", "package p\n"),
+      ("app/old.go", tagged("plan9")),
+      ("{folder}/x/x.go", "package p\n"),
+    ],
+    options: options,
+    links: [("{folder}/x/old.go", "../../app/old.go")],
+  )
+}
+
+test "a dead link that gets no line spares its file" with scenarios {
+  (folder, options) = each(("third_party", "--leave-out third_party"), ("_third", ""))
+  run = run_with_link_in(folder, options)
+  expect run.exit_code == 1
+  expect run.stdout.lines().has(
+    "undecided\tsrc/app/old.go\tthe link {folder}/x/old.go leads to the same file, and gets no line"
+  )
+}
+
+test "a dead link that has a line stays dead, with its file" with scenarios {
+  run = run_with_link_in("third_party")
+  expect run.exit_code == 0
+  expect run.stdout.lines().filter(line => not line.starts_with("live")) == [
+    "dead\tsrc/app/old.go\tits constraint needs plan9; on only, plan9 is off",
+    "dead\tsrc/third_party/x/old.go\tits constraint needs plan9; on only, plan9 is off",
+  ]
 }
 
 // From here on, what the command prints for a generated table is compared with go/build.
