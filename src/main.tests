@@ -730,6 +730,24 @@ test "a dead link that has a line stays dead, with its file" with scenarios {
   ]
 }
 
+test "a file that's embedded through a link is spared, even from a skipped folder" with scenarios {
+  (folder, reason) = each(("_tool", "gets no line"), ("tool", "isn't dead"))
+  (name, source) =
+    each(("tmpl_plan9.go", "package p\n"), ("tmpl.go", "//go:build ignore\n\npackage p\n"))
+  run = run_on(
+    only_row,
+    sources: [
+      ("main.go", "package main\n\nimport _ \"m/{folder}\"\n"),
+      (name, source),
+      ("{folder}/t.go", embedding("//go:embed {name}")),
+    ],
+    links: [("{folder}/{name}", "../{name}")],
+  )
+  expect run.exit_code == 1
+  expect run.stdout.lines()
+    .has("undecided\tsrc/{name}\tthe link {folder}/{name} leads to the same file, and {reason}")
+}
+
 // From here on, what the command prints for a generated table is compared with go/build.
 
 table Target | goos: Str | goarch: Str {
