@@ -162,14 +162,16 @@ table Ending | text: Str {
   kept       | ".go"
   dropped    | "_windows.go"
   unbuilt    | "_aix.go"
+  companion  | "_aix.h"
   not_go     | ".txt"
 }
 
 data Link { place: Place, ending: Ending, leaves_folder: Bool }
 
-test "the advice breaks no chain of links that Go compiles" (
+test "the advice breaks no chain of links that Go compiles, or that the report doesn't show" (
   links: [Link?; 4],
   leaves_out_sub: Bool,
+  all_sources: Bool,
 ) {
   Fs.files["src/unused_plan9.go"] = copy "package p".bytes
 
@@ -190,13 +192,18 @@ test "the advice breaks no chain of links that Go compiles" (
     if link.ending is :kept { needed_after_drop = chain.size }
   }
 
-  report = findings(leave_out: if leaves_out_sub { ["sub"] } else { [] })
+  report = findings(all_sources, leave_out: if leaves_out_sub { ["sub"] } else { [] })
   expect report.any(finding => finding.name == "unused_plan9.go" and finding.status == :dead)
   for finding in report {
     expect not (finding.status == :dead and chain[..needed_today].has(finding.name))
     expect not (finding.is_deletable() and chain[..needed_after_drop].has(finding.name))
     expect not (finding.name.contains("_impl/") or finding.name.contains("testdata/"))
     expect not finding.name.ends_with(".txt")
+  }
+
+  for at, link in chain {
+    if report.any(finding => finding.name == link) { continue }
+    expect not report.any(finding => finding.is_deletable() and chain[..at].has(finding.name))
   }
 }
 
