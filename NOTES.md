@@ -24,6 +24,8 @@
     of a .go file in its folder.
 11. No file in a folder that's left out is ever offered for deletion.
 12. A row that lists features of its own architecture never gets one from the `*` row.
+13. Deleting the dead and stranded files never breaks a link that the report doesn't show, within
+    README.md's limits on which links are seen.
 
 ## Other rules
 - A tag that Go sets by itself, such as `cgo` or `go1.21`, is never guessed. A file that hangs on
@@ -50,15 +52,14 @@
 - A file whose name begins with `.` or `_`, or whose package is `documentation`, is dead.
 - An example comes from the first platform in the table on which one is found. It favors leaving
   tags off, but needn't be the smallest.
-- A link to a file is judged by its own name. If it isn't dead, the file that it leads to isn't
-  called dead or stranded, but undecided. Links to folders aren't followed.
+- A link to a file is judged by its own name. One that spares its file spares the other links to
+  that file too, since it may pass through them. Links to folders aren't followed.
 - A link that can't be followed, as when it leaves the source folder, is undecided. It may come
   back in, so no file with the name that the link ends in is called dead or stranded.
   The same goes for the name at the end of any link that isn't itself named as a source file: .go,
   or with `--all-sources`, any ending that's judged.
-- Links in a skipped folder get no line, but spare files as the others do, since Go can import a
-  package from there. A companion link is judged by its own conditions alone if Go's ./... passes
-  over its folder, or there's no Go file beside it.
+- If several links spare a file, its explanation names one that isn't dead before one that only gets
+  no line.
 - A file only embeds if it imports "embed", or isn't valid Go up to the end of its imports. One
   that's dead by its own conditions embeds nothing, even if it's spared. A link embeds from its own
   folder.

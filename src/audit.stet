@@ -383,7 +383,7 @@ pub fn audit(folder: Path, shown_folder: Str, question: Question) -> List<Findin
     any io.walk(_, _, _) returned entries { question.left_out.is_among(entries) }
   }
 
-  // Deleting the dead and stranded files breaks no link that Go may compile, or pass through.
+  // Deleting the dead and stranded files breaks no link, except a dead one that has a line.
   claim if succeeds {
     any io.walk(_, _, _) returned entries {
       every entry in entries {

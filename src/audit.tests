@@ -133,10 +133,17 @@ test "a link in a skipped folder spares its file, since Go can import that folde
   expect findings().any(finding => finding.name == "a_plan9.go" and finding.status == :undecided)
 }
 
-test "a link in a skipped folder spares nothing if it's dead by its own name" {
+test "a link in a skipped folder spares its file, even if it's dead by its own name" {
   io.make_folders("src/_impl")
   file_details.make_symlink("../a_plan9.go", "src/_impl/x_aix.go")
-  expect statuses() == ["_impl skipped", "a_plan9.go dead", "sub/b_windows.go stranded"]
+  expect statuses() == ["_impl skipped", "a_plan9.go undecided", "sub/b_windows.go stranded"]
+}
+
+test "a link that isn't dead is named before one that only has no line" {
+  io.make_folders("src/_impl")
+  file_details.make_symlink("../a_plan9.go", "src/_impl/x_aix.go")
+  file_details.make_symlink("a_plan9.go", "src/y.go")
+  expect said_of("a_plan9.go") == "the link y.go leads to the same file, and isn't dead"
 }
 
 test "a folder that can't be searched for links is undecided, even in a skipped one" {
@@ -291,7 +298,8 @@ test "a link that's kept for its unprintable name keeps its file too" {
 test "an unprintable name doesn't matter in a link that gets no line" {
   io.make_folders("src/_impl")
   file_details.make_symlink("../a_plan9.go", "src/_impl/x\t_aix.go")
-  expect said_of("a_plan9.go") == "dead"
+  expect said_of("a_plan9.go")
+    == "the link _impl/x\t_aix.go leads to the same file, and gets no line"
 }
 
 // From here on, the companions are judged too.
@@ -372,16 +380,18 @@ test "a companion link is judged by its own name and folder, and spares its file
   write("a_aix.s")
   write("live/p.go", "package p")
   io.make_folders("src/_impl")
+  io.make_folders("src/no_go")
   (link, expected) = each(
     ("live/x.s", "undecided"),
     ("live/x_aix.s", "dead"),
     ("sub/x_linux.s", "dead"),
     ("_impl/x.s", "undecided"),
-    ("_impl/x_aix.s", "dead"),
+    ("_impl/x_aix.s", "undecided"),
+    ("no_go/x_aix.s", "undecided"),
   )
   file_details.make_symlink("../a_aix.s", system.any_path("src/{link}"))
   expect status_of("a_aix.s") == expected
-  expect (status_of(link) == "nothing") == link.starts_with("_impl")
+  expect (status_of(link) == "nothing") == (folder_of(link) is "_impl" | "no_go")
 }
 
 test "a companion is spared if it's embedded or unprintable, and embeds nothing itself" {
@@ -431,10 +441,12 @@ test "an includer that can't be read spares nothing, and a pipe isn't waited for
 }
 
 test "a file that's spared for any other reason counts as an includer" {
-  name = each("embedded_aix.h", "linked_aix.h", "lost_aix.h", "un\tprintable_aix.h")
+  name = each("embedded_aix.h", "linked_aix.h", "unseen_aix.h", "lost_aix.h", "un\tprintable_aix.h")
   write(name, "#include <b_windows.go>")
   write_embedder("main.go", "embedded_aix.h")
   file_details.make_symlink("linked_aix.h", "src/x.h")
+  io.make_folders("src/_impl")
+  file_details.make_symlink("../unseen_aix.h", "src/_impl/x_aix.go")
   file_details.make_symlink("../src/lost_aix.h", "src/y.h")
   expect verdict_on("sub/b_windows.go") == "undecided: {name} includes it"
 }
@@ -473,7 +485,7 @@ fn without_sub(all_sources: Bool = false) -> List<Text> {
   })
 }
 
-test "a link that's left out still spares its file, unless it's dead by its own name" {
+test "a link that's left out still spares its file, even if it's dead by its own name" {
   (link, target, expected) = each(
     ("x.go", "../a_plan9.go", "the link sub/x.go leads to the same file, and isn't dead"),
     (
@@ -481,7 +493,7 @@ test "a link that's left out still spares its file, unless it's dead by its own 
       "../../src/a_plan9.go",
       "the link sub/x.go wasn't followed, and may lead to this file",
     ),
-    ("x_aix.go", "../a_plan9.go", "dead"),
+    ("x_aix.go", "../a_plan9.go", "the link sub/x_aix.go leads to the same file, and gets no line"),
   )
   file_details.make_symlink(system.any_path(target), system.any_path("src/sub/{link}"))
   expect without_sub() == ["a_plan9.go: {expected}", "sub: skipped"]

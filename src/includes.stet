@@ -115,6 +115,7 @@ pub fn Includes.of(findings: [Finding], entries: [io.WalkEntry]) -> Includes {
   while pending.pop() is some(at) {
     file = files[at]
     var status = if includes.includer_of(file) is none { file.status } else { :undecided }
+    if not file.has_line { status = :undecided }
     if file.file is some(id) {
       if file.is_link and status != :dead and links.get_or_insert(id, FirstTwo {}).add(file.name) {
         pending.extend(same_file[id])
@@ -123,7 +124,6 @@ pub fn Includes.of(findings: [Finding], entries: [io.WalkEntry]) -> Includes {
       if links.get(id)?.other_than(file.name) is not none { status = :undecided }
     }
 
-    if not file.has_line { status = :undecided }
     if status == :dead or searched.has((at, status == :stranded)) { continue }
 
     is_reached = includes.first_includer(file.name, is_stranded: false) is not none

@@ -1,4 +1,4 @@
-// Withdraws the advice to delete a file, if Go may compile it through a symbolic link.
+// Withdraws the advice to delete a file, if Go may open it through a symbolic link.
 import ./findings { FileId, Finding, base_name, only_spares }
 
 // A link that leaves the source folder can't be followed, but Go may follow it back in, and then
@@ -32,7 +32,7 @@ pub fn spare_namesakes(edit findings: List<Finding>) {
 }
 
 // A file that's dead under its own name may be compiled through a link, which deleting it would
-// break.
+// break. Go may open a dead link too, so one that isn't offered for deletion also keeps its file.
 pub fn spare_linked(edit findings: List<Finding>) {
   claim only_spares(old findings, findings)
   claim every link in old findings {
@@ -41,16 +41,18 @@ pub fn spare_linked(edit findings: List<Finding>) {
     }
   }
 
-  var links = Map<FileId, List<Text>>()
+  var links = Map<FileId, List<Text>>(), without_line = Map<FileId, Text>()
   for at, link in findings {
     invariant every seen in findings[..at] {
-      if seen.is_link and seen.status is not :dead and seen.file is some(file) {
-        links.get(file) is some(names) and names.has(seen.name)
+      if seen.is_link and seen.file is some(file) {
+        (seen.status is :dead or (links.get(file) is some(names) and names.has(seen.name)))
+          and (seen.has_line or without_line.has(file))
       }
     }
 
-    if link.is_link and link.status != :dead and link.file is some(file) {
-      links.get_or_insert(file, []).push(link.name)
+    if link.is_link and link.file is some(file) {
+      if link.status != :dead { links.get_or_insert(file, []).push(link.name) }
+      if not link.has_line { _ = without_line.get_or_insert(file, link.name) }
     }
   }
 
@@ -61,11 +63,13 @@ pub fn spare_linked(edit findings: List<Finding>) {
       }
     }
 
-    if finding.is_deletable()
-        and finding.file is some(file)
-        and links.get(file) is some(names)
+    if not finding.is_deletable() { continue }
+    file = finding.file else continue
+    if links.get(file) is some(names)
         and names.first_where(name => name != finding.name) is some(link) {
       finding.spare("the link {link} leads to the same file, and isn't dead")
+    } else if without_line.get(file) is some(link) {
+      finding.spare("the link {link} leads to the same file, and gets no line")
     }
   }
 }
