@@ -748,6 +748,68 @@ test "a file that's embedded through a link is spared, even from a skipped folde
     .has("undecided\tsrc/{name}\tthe link {folder}/{name} leads to the same file, and {reason}")
 }
 
+test "a generator spares its template, but not itself" with scenarios {
+  run = run_on(only_row, [
+    ("a.go", "package p\n"),
+    ("gen.go", "//go:build ignore\n\n" + embedding("//go:embed tmpl/_head.go")),
+    ("nine.go", "//go:build plan9\n\n" + embedding("//go:embed tmpl/_foot.go")),
+    ("self.go", "//go:build generate\n\n" + embedding("//go:embed self.go")),
+    ("tmpl/_foot.go", "package p\n"),
+    ("tmpl/_head.go", "package p\n"),
+  ])
+  expect run.exit_code == 1
+  expect run.stdout.lines() == [
+    "live\tsrc/a.go\tonly (linux/amd64) with no custom tags",
+    "dead\tsrc/gen.go\tits constraint needs ignore; on only, ignore is off; "
+      + "CAUTION: files tagged ignore are often run by name, as by go generate",
+    "dead\tsrc/nine.go\tits constraint needs plan9; on only, plan9 is off",
+    "dead\tsrc/self.go\tits constraint needs generate; on only, generate is off; "
+      + "CAUTION: go generate reads files tagged generate",
+    "dead\tsrc/tmpl/_foot.go\tGo ignores names that begin with _ or .",
+    "undecided\tsrc/tmpl/_head.go\tgen.go embeds it",
+  ]
+}
+
+test "a dead file with a caution spares what it includes" with scenarios {
+  sources = [
+    ("a.go", "package p\n"),
+    ("b_plan9.h", "#include \"c_plan9.h\"\n"),
+    ("c_plan9.h", "// Sizes.\n"),
+    ("d_plan9.h", "// Unused.\n"),
+    ("nine_plan9.s", "#include \"d_plan9.h\"\n"),
+    ("probe.s", "//go:build tools\n\n#include \"b_plan9.h\"\n"),
+  ]
+  run = run_on(only_row, sources, "--all-sources")
+  expect run.exit_code == 1
+  expect run.stdout.lines() == [
+    "live\tsrc/a.go\tonly (linux/amd64) with no custom tags",
+    "undecided\tsrc/b_plan9.h\tprobe.s includes it",
+    "undecided\tsrc/c_plan9.h\tb_plan9.h includes it",
+    "dead\tsrc/d_plan9.h\tits name needs plan9; on only, plan9 is off",
+    "dead\tsrc/nine_plan9.s\tits name needs plan9; on only, plan9 is off",
+    "dead\tsrc/probe.s\tits constraint needs tools; on only, tools is off; "
+      + "CAUTION: files tagged tools keep modules in go.mod",
+  ]
+}
+
+test "a stranded file with a caution spares a stranded one that it includes" with scenarios {
+  sources = [
+    ("a.go", "package p\n"),
+    ("defs_windows.h", "// Sizes.\n"),
+    ("probe.s", "//go:build windows || ignore\n\n#include \"defs_windows.h\"\n"),
+  ]
+  rows = only_row + "win | windows/amd64 | go1.26 !cgo |\n"
+  run = run_on(rows, sources, "--all-sources --drop win")
+  expect run.exit_code == 1
+  expect run.stdout.lines() == [
+    "live\tsrc/a.go\tonly (linux/amd64) with no custom tags",
+    "undecided\tsrc/defs_windows.h\tprobe.s includes it",
+    "stranded\tsrc/probe.s\tbuilt today on win (windows/amd64) with no custom tags; "
+      + "its constraint needs windows || ignore; on only, windows, ignore are off; "
+      + "CAUTION: files tagged ignore are often run by name, as by go generate",
+  ]
+}
+
 // From here on, what the command prints for a generated table is compared with go/build.
 
 table Target | goos: Str | goarch: Str {
