@@ -584,17 +584,21 @@ test "leaving folders out changes just what the ticket says" (drawn: [Named?; 4]
 
 // From here on, a slow model follows generated includes by the ticket's rules. These are its files,
 // in the report's order, each with its status before any is spared. "" stands for no line.
-table Node          | path: Str          | status: Str | is_searched: Bool {
-  stranded_header   | "a_windows.h"      | "stranded"  | true
-  dead_header       | "b_aix.h"          | "dead"      | true
-  dead_cgo          | "c_aix.go"         | "dead"      | true
-  dead_go           | "d_aix.go"         | "dead"      | false
-  table_file        | "e.inc"            | ""          | false
-  stranded_link     | "link_windows.h"   | "stranded"  | true
-  dead_namesake     | "sub/b_aix.h"      | "dead"      | true
-  stranded_assembly | "sub/f.s"          | "stranded"  | true
-  unlisted          | "testdata/g_aix.c" | ""          | true
-  live_assembly     | "z.s"              | "live"      | true
+table Node          | path: Str          | status: Str | is_searched: Bool | has_caution: Bool {
+  stranded_header   | "a_windows.h"      | "stranded"  | true              | false
+  dead_header       | "b_aix.h"          | "dead"      | true              | false
+  dead_cgo          | "c_aix.go"         | "dead"      | true              | false
+  dead_go           | "d_aix.go"         | "dead"      | false             | false
+  table_file        | "e.inc"            | ""          | false             | false
+  dead_probe        | "h_aix.s"          | "dead"      | true              | true
+  stranded_probe    | "i_windows.s"      | "stranded"  | true              | true
+  generator         | "j_aix.go"         | "dead"      | false             | true
+  cgo_generator     | "k_aix.go"         | "dead"      | true              | true
+  stranded_link     | "link_windows.h"   | "stranded"  | true              | false
+  dead_namesake     | "sub/b_aix.h"      | "dead"      | true              | false
+  stranded_assembly | "sub/f.s"          | "stranded"  | true              | false
+  unlisted          | "testdata/g_aix.c" | ""          | true              | false
+  live_assembly     | "z.s"              | "live"      | true              | false
 }
 
 data Include { from: Node, to: Node }
@@ -611,8 +615,9 @@ fn spared_by_model(written: [Include], linked: Node?) -> Map<Node, Text> {
   for _ in 0..=2 * present.size {  // Each round that matters spares or reaches another file.
     for target in present {
       for includer in reverse present {
-        status = if spared.has(includer) { "undecided" } else { includer.status }
         contents = if includer == :stranded_link { linked else includer } else { includer }
+        is_kept = spared.has(includer) or contents.has_caution
+        status = if is_kept { "undecided" } else { includer.status }
         names_it = written.any(include => {
           include.from == contents and base_name(include.to.path) == base_name(target.path)
         })
@@ -630,17 +635,23 @@ fn spared_by_model(written: [Include], linked: Node?) -> Map<Node, Text> {
   spared
 }
 
-test "includes spare just what a slow model does" (drawn: [Include?; 12], link_to: Node?) {
+test "includes spare just what a slow model does" (drawn: [Include?; 18], link_to: Node?) {
   written = drawn.filter_map(include => include)
   linked = if link_to == :stranded_link { none } else { link_to }
   write("p.go", "package p")
   for node in Node.all {
     if node == :stranded_link { continue }
-    top = if node == :dead_cgo { "package p\nimport \"C\"\n" } else { "package p\n" }
+    constraint = if node.has_caution { "//go:build windows || ignore\n\n" } else { "" }
+    top = if node is :dead_cgo | :cgo_generator {
+      "package p\nimport \"C\"\n"
+    } else {
+      "package p\n"
+    }
+
     directives = written
       .filter(include => include.from == node)
       .map(include => "#include <{include.to.path}>\n")
-    write(node.path, "{top}/*\n{directives.join("")}*/\n")
+    write(node.path, "{constraint}{top}/*\n{directives.join("")}*/\n")
   }
 
   if linked is some(target) {
@@ -654,6 +665,62 @@ test "includes spare just what a slow model does" (drawn: [Include?; 12], link_t
       expect (finding.status, finding.explanation) == (:undecided, explanation)
     } else {
       expect finding.status.name == node.status
+    }
+  }
+}
+
+// The same for generated embeds. Go ignores the first file's name, so it earns no caution.
+table Embedder   | path: Str | constraint: Str    | status: Status | has_caution: Bool {
+  draft          | "_a.go"   | "ignore"           | :dead          | false
+  generator      | "b.go"    | "ignore"           | :dead          | true
+  dead           | "c.go"    | "plan9"            | :dead          | false
+  stranded_tool  | "d.go"    | "windows || tools" | :stranded      | true
+  stranded       | "e.go"    | "windows"          | :stranded      | false
+  live           | "f.go"    | "!ignore"          | :live          | false
+  last_generator | "g.go"    | "generate"         | :dead          | true
+}
+
+data Embed { from: Embedder, to: Embedder?, has_all: Bool }  // With no `to`, its pattern is *.go.
+
+fn Embed.pattern(self) -> Text {
+  "{if @has_all { "all:" } else { "" }}{@to?.path else "*.go"}"
+}
+
+fn takes_in(written: [Embed], from: Embedder, to: Embedder) -> Bool {
+  written.any(line => line.from == from and (line.to else to) == to)
+}
+
+test "embeds spare just what a slow model does" (drawn: [Embed?; 6]) {
+  written = drawn.filter_map(line => line)
+  for file in Embedder.all {
+    patterns = written.filter(line => line.from == file).map(line => line.pattern())
+    top = "//go:build {file.constraint}\npackage p\nimport \"embed\""
+    write_embedder("gen/{file.path}", patterns.join(" "), top)
+  }
+
+  report = findings().filter(finding => folder_of(finding.name) == "gen")
+  for file in Embedder.all {
+    finding = report[Int(file)]
+
+    // Whoever heeds a caution keeps all that the file needs.
+    for other in Embedder.all {
+      if finding.explanation.contains("CAUTION")
+          and other != file
+          and takes_in(written, file, other) {
+        expect not report[Int(other)].is_deletable()
+      }
+    }
+
+    first = Embedder.all.first_where(other => {
+      counts = if other.has_caution { other != file } else { other.status != :dead }
+      counts and takes_in(written, other, file)
+    })
+
+    if file.status != :live and first is some(embedder) {
+      expect (finding.status, finding.explanation) == (:undecided, "gen/{embedder.path} embeds it")
+    } else {
+      expect finding.status == file.status
+      expect finding.explanation.contains("CAUTION") == file.has_caution
     }
   }
 }
