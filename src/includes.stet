@@ -2,6 +2,7 @@
 import io
 import system
 import ./findings { FileId, Finding, base_name, only_spares }
+import ./first_two { FirstTwo }
 import ./go_syntax { GoSyntax }
 import ./sources
 
@@ -72,21 +73,6 @@ fn names_if_cgo(source: [u8]) -> Set<Text>? {
   if names.is_empty() or may_import_c(source) { names } else { none }
 }
 
-// The first two of some paths, in the report's order. That's enough to find the first one that
-// isn't a file's own.
-type FirstTwo { paths: List<Text> = [] }
-
-// Returns whether there are more than before.
-fn FirstTwo.add(edit self, path: Text) -> Bool {
-  size_before = @paths.size
-  @paths.push_unique(path)
-  @paths.sort()
-  @paths.truncate(2)
-  @paths.size > size_before
-}
-
-fn FirstTwo.other_than(self, own: Str) -> Text? { @paths.first_where(path => path != own) }
-
 // The files with one name. Those that are stranded are only spared by an includer that isn't.
 data Reach { name: Text, is_stranded: Bool }
 
@@ -117,7 +103,7 @@ pub fn Includes.of(findings: [Finding], entries: [io.WalkEntry]) -> Includes {
     var status = if includes.includer_of(file) is none { file.status } else { :undecided }
     if not file.has_line { status = :undecided }
     if file.file is some(id) {
-      if file.is_link and status != :dead and links.get_or_insert(id, FirstTwo {}).add(file.name) {
+      if file.is_link and status != :dead and links.get_or_insert(id, FirstTwo()).add(file.name) {
         pending.extend(same_file[id])
       }
 
@@ -133,7 +119,7 @@ pub fn Includes.of(findings: [Finding], entries: [io.WalkEntry]) -> Includes {
       reached = named.get(name) else continue
       for is_stranded in [false, true] {
         if is_stranded and status == :stranded { continue }
-        if includes.includers.get_or_insert(Reach { name, is_stranded }, FirstTwo {})
+        if includes.includers.get_or_insert(Reach { name, is_stranded }, FirstTwo())
             .add(file.name) {
           pending.extend(reached)
         }
