@@ -26,6 +26,8 @@
 12. A row that lists features of its own architecture never gets one from the `*` row.
 13. Deleting the dead and stranded files never breaks a link that the report doesn't show, within
     README.md's limits on which links are seen.
+14. If a file is kept because of its caution for `ignore`, `generate` or `tools`, no other file that
+    it embeds or includes was offered for deletion, within README.md's limits.
 
 ## Other rules
 - A tag that Go sets by itself, such as `cgo` or `go1.21`, is never guessed. A file that hangs on
@@ -61,8 +63,8 @@
 - If several links spare a file, its explanation names one that isn't dead before one that only gets
   no line.
 - A file only embeds if it imports "embed", or isn't valid Go up to the end of its imports. One
-  that's dead by its own conditions embeds nothing, even if it's spared. A link embeds from its own
-  folder.
+  that's dead by its own conditions embeds nothing, even if it's spared, unless it earns a caution.
+  A link embeds from its own folder.
 - An embedded folder leaves out what Go does: links, other modules, names that a module can't have,
   and without `all:`, names that begin with `.` or `_`. A go.mod that's a link isn't followed, so
   the files beside it are spared.

@@ -230,11 +230,8 @@ fn advise(name: Str, file: Needs, package: read Package?, question: Question) ->
     :undecided(_) => :undecided
   }
 
-  Finding {
-    name,
-    status,
-    explanation: explain.verdict(verdict, alone, file, question.kept, question.dropped),
-  }
+  explanation = explain.verdict(verdict, alone, file, question.kept, question.dropped)
+  Finding { name, status, explanation: explanation.text, has_caution: explanation.has_caution }
 }
 
 fn examine_source(name: Str, source: [u8], package: read Package?, question: Question) -> Finding {
@@ -244,10 +241,10 @@ fn examine_source(name: Str, source: [u8], package: read Package?, question: Que
     undecided(name, e.message())
   }
 
+  if finding.status == :dead and not finding.has_caution { return finding }
+
   // Most files never mention embed, and needn't be sent to Go again.
-  if finding.status == :dead or is_companion(name) or not source.contains("embed") {
-    return finding
-  }
+  if is_companion(name) or not source.contains("embed") { return finding }
 
   Finding { ..finding, embed_patterns: GoSyntax.embed_patterns(source) }
 }

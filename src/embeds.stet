@@ -2,6 +2,7 @@
 import io
 import unicode
 import ./findings { Finding, base_name, folder_of, only_spares }
+import ./first_two { FirstTwo }
 import ./go_syntax { GoSyntax }
 import ./needs
 
@@ -51,8 +52,8 @@ fn is_portable(name: Str) -> Bool {
 data Reach { path: Text, takes_hidden: Bool }
 
 pub type Embeds {
-  embedders: Map<Reach, Text> = Map(),  // the first by name, if there are several
-  modules: Set<Text> = Set(),           // the folders that have a go.mod
+  embedders: Map<Reach, FirstTwo> = Map(),
+  modules: Set<Text> = Set(),  // the folders that have a go.mod
 }
 
 // Finds what the findings' patterns name, among the entries of the source folder.
@@ -70,38 +71,42 @@ pub fn Embeds.of(findings: [Finding], entries: [io.WalkEntry]) -> Embeds {
     if name == "go.mod" and entry.stat.kind != :link { embeds.modules.add(folder) }
   }
 
-  var done = Set<(Text, Text)>()
-  for embedder in embedders.sorted_by(finding => finding.name[..]) {
-    folder = folder_of(embedder.name)
+  // A pattern is only matched once, however many files in its folder have it.
+  var by_pattern = Map<(Text, Text), FirstTwo>()
+  for embedder in embedders {
     for pattern in embedder.embed_patterns {
-      if done.has((folder, pattern)) { continue }
-      done.add((folder, pattern))
-      for path in matches(pattern.trim_prefix("all:"), folder, listing) {
-        _ = embeds.embedders.get_or_insert(
-          Reach { path, takes_hidden: pattern.starts_with("all:") },
-          embedder.name,
-        )
-      }
+      _ = by_pattern.get_or_insert((folder_of(embedder.name), pattern), FirstTwo())
+        .add(embedder.name)
+    }
+  }
+
+  for (folder, pattern), first_two in by_pattern {
+    for path in matches(pattern.trim_prefix("all:"), folder, listing) {
+      reach = Reach { path, takes_hidden: pattern.starts_with("all:") }
+      edit known = embeds.embedders.get_or_insert(reach, FirstTwo())
+      for embedder in first_two.paths { _ = known.add(embedder) }
     }
   }
 
   embeds
 }
 
-// Returns the first file that embeds this one, by naming it or a folder above it.
-pub fn Embeds.embedder_of(self, name: Str, is_link: Bool) -> Text? {
-  var found = List<Text>(), path = name, is_hidden = false
+// Returns the first file that embeds this one, by naming it or a folder above it. A file with a
+// caution doesn't count as its own embedder.
+pub fn Embeds.embedder_of(self, file: Finding) -> Text? {
+  var found = List<Text>(), path = file.name[..], is_hidden = false
   loop {
     for takes_hidden in [false, true] {
       if (takes_hidden or not is_hidden)
-          and @embedders.get(Reach { path, takes_hidden }) is some(embedder) {
-        found.push(embedder)
+          and @embedders.get(Reach { path, takes_hidden }) is some(embedders) {
+        first = if file.has_caution { embedders.other_than(file.name) } else { embedders.first() }
+        if first is some(embedder) { found.push(embedder) }
       }
     }
 
     // In a whole folder, Go passes over links, other modules and names that aren't portable.
     (folder, some(last)) = path.cut_last('/') else break
-    if is_link or @modules.has(folder) or not is_portable(last) { break }
+    if file.is_link or @modules.has(folder) or not is_portable(last) { break }
     is_hidden = is_hidden or needs.is_hidden(last)
     path = folder
   }
@@ -111,7 +116,7 @@ pub fn Embeds.embedder_of(self, name: Str, is_link: Bool) -> Text? {
 
 // Whether the finding is advice to delete a file that's embedded.
 pub spec fn Embeds.forbids(self, finding: Finding) -> Bool {
-  finding.is_deletable() and @embedder_of(finding.name, finding.is_link) is not none
+  finding.is_deletable() and @embedder_of(finding) is not none
 }
 
 pub fn Embeds.spare(self, edit findings: List<Finding>) {
@@ -119,7 +124,7 @@ pub fn Embeds.spare(self, edit findings: List<Finding>) {
   claim every finding in findings { not @forbids(finding) }
 
   for edit finding in findings {
-    if finding.is_deletable() and @embedder_of(finding.name, finding.is_link) is some(embedder) {
+    if finding.is_deletable() and @embedder_of(finding) is some(embedder) {
       finding.spare("{embedder} embeds it")
     }
   }

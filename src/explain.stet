@@ -8,6 +8,9 @@ import ./verdicts { Doubt, Example, Verdict }
 const no_go_file =
   "no Go file in its folder is compiled with it; CAUTION: tools other than Go may build it"
 
+// has_caution is about the cautions for a RiskyTag, and not the one in no_go_file.
+pub data Explanation { text: Text, has_caution: Bool = false }
+
 // `alone` is the verdict from the file's own needs, which leaves out a companion's package.
 pub fn verdict(
   verdict: Verdict,
@@ -15,28 +18,30 @@ pub fn verdict(
   needs: Needs,
   kept: [Platform],
   dropped: [Platform],
-) -> Text {
-  claim if verdict is :live(example) { result == example_text(example) }
+) -> Explanation {
+  claim if verdict is :live(example) { result.text == example_text(example) }
 
   all_kept = if dropped.is_empty() { "every platform" } else { "every platform that's left" }
   match verdict {
-    :live(example) => example_text(example)
+    :live(example) => Explanation { text: example_text(example) }
     :dead => if alone is :dead {
       why_dead(needs, kept + dropped, "every platform")
     } else {
-      no_go_file
+      Explanation { text: no_go_file }
     }
     :stranded(today) => {
       before = today.map(example => "built today on {example_text(example)}") else "undecided today"
       reason = if alone is :dead | :stranded(_) {
         why_dead(needs, kept, all_kept)
       } else {
-        no_go_file
+        Explanation { text: no_go_file }
       }
 
-      "{before}; {reason}"
+      Explanation { ..reason, text: "{before}; {reason.text}" }
     }
-    :undecided(doubts) => by_platform(doubts.map(doubt_text), kept.size, all_kept)
+    :undecided(doubts) => Explanation {
+      text: by_platform(doubts.map(doubt_text), kept.size, all_kept),
+    }
   }
 }
 
@@ -89,10 +94,16 @@ table RiskyTag | caution: Str {
   tools        | "files tagged tools keep modules in go.mod"
 }
 
-fn why_dead(needs: Needs, platforms: [Platform], all: Text) -> Text {
-  if needs.from_name is :constant(false) { return "Go ignores names that begin with _ or ." }
-  if needs.from_code is :constant(false) { return "Go ignores package documentation" }
-  if platforms.is_empty() { return "no platform is left" }
+fn why_dead(needs: Needs, platforms: [Platform], all: Text) -> Explanation {
+  if needs.from_name is :constant(false) {
+    return Explanation { text: "Go ignores names that begin with _ or ." }
+  }
+
+  if needs.from_code is :constant(false) {
+    return Explanation { text: "Go ignores package documentation" }
+  }
+
+  if platforms.is_empty() { return Explanation { text: "no platform is left" } }
 
   sources = [
     ("its name", needs.from_name),
@@ -110,11 +121,10 @@ fn why_dead(needs: Needs, platforms: [Platform], all: Text) -> Text {
     platforms.map(platform => Remark { platform: platform.name, text: obstacle(whole, platform) })
   parts.push(by_platform(remarks, platforms.size, all))
   tags = whole.tags()
-  for tag in RiskyTag.all {
-    if tags.has(tag.name) { parts.push("CAUTION: {tag.caution}") }
-  }
+  risky = RiskyTag.all.filter(tag => tags.has(tag.name))
+  for tag in risky { parts.push("CAUTION: {tag.caution}") }
 
-  parts.join("; ")
+  Explanation { text: parts.join("; "), has_caution: not risky.is_empty() }
 }
 
 // Says why a platform that was ruled out can't satisfy the condition.

@@ -15,7 +15,7 @@ fn said(constraint: Str, name: Str = "a.go", drop: Size = 0, code: Str = "packag
   file =
     Needs.of(name, if constraint.is_empty() { code } else { "//go:build {constraint}\n{code}" })
   judged = verdicts.judge(file.condition(), kept, dropped, 4)
-  verdict(judged, judged, file, kept, dropped)
+  verdict(judged, judged, file, kept, dropped).text
 }
 
 test "a live file names its platform and tags" {

@@ -20,11 +20,12 @@ pub data Finding {
   name: Text,  // the path below the source folder
   status: Status,
   explanation: Text,
+  has_caution: Bool = false,  // for ignore, generate or tools, even if it has since been spared
   file: FileId? = none,
   is_link: Bool = false,
   has_line: Bool = true,            // Some files are only examined for the sake of others.
   lost_target: Text? = none,        // the last name in a link that wasn't followed
-  embed_patterns: List<Text> = [],  // from its //go:embed lines, unless it's dead by its conditions
+  embed_patterns: List<Text> = [],  // from its //go:embed lines, unless it's dead with no caution
 }
 
 pub fn Finding.is_deletable(self) -> Bool { @status is :dead | :stranded }

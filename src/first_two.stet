@@ -2,7 +2,7 @@
 
 // The first two of some paths, in the report's order. That's enough to find the first one that
 // isn't a file's own.
-pub type FirstTwo { paths: List<Text> }
+pub type FirstTwo { pub readonly paths: List<Text> }
 
 pub fn FirstTwo.new() -> FirstTwo { FirstTwo { paths: [] } }
 
@@ -14,5 +14,7 @@ pub fn FirstTwo.add(edit self, path: Text) -> Bool {
   @paths.truncate(2)
   @paths.size > size_before
 }
+
+pub fn FirstTwo.first(self) -> Text? { @paths.first() }
 
 pub fn FirstTwo.other_than(self, own: Str) -> Text? { @paths.first_where(path => path != own) }

@@ -85,8 +85,8 @@ fn by_entry(findings: [Finding], entries: [io.WalkEntry]) -> List<Finding> {
     else Finding { name: entry.name, status: :undecided, explanation: "", has_line: false })
 }
 
-// Follows the includes among the entries of the source folder, from every file that isn't dead.
-// It foresees what links.spare_linked will spare, since those files count as includers too.
+// Follows the includes among the entries of the source folder, from every file that isn't dead or
+// has a caution. It foresees what links.spare_linked will spare, since those files count too.
 pub fn Includes.of(findings: [Finding], entries: [io.WalkEntry]) -> Includes {
   files = by_entry(findings, entries)
   var named = Map<Text, List<Int>>(), same_file = Map<FileId, List<Int>>()
@@ -110,6 +110,8 @@ pub fn Includes.of(findings: [Finding], entries: [io.WalkEntry]) -> Includes {
       if links.get(id)?.other_than(file.name) is not none { status = :undecided }
     }
 
+    // This comes after the links, since a caution doesn't make a link spare its file.
+    if file.has_caution { status = :undecided }
     if status == :dead or searched.has((at, status == :stranded)) { continue }
 
     is_reached = includes.first_includer(file.name, is_stranded: false) is not none
