@@ -1,9 +1,7 @@
 # Notes
 
 ## Open questions about the spec
-- **Should a folder that can't be read lose its line if it's left out, or is in one that is?** For
-  now it's still undecided, as in any skipped folder, so the exit code is 1. That line is the only
-  warning that a link or an includer in it wasn't seen, and may need a file that's called dead.
+None.
 
 ## Rules that must always hold
 1. A file is never called dead while some supported platform, with some choice of its custom tags,
@@ -28,6 +26,8 @@
     README.md's limits on which links are seen.
 14. If a file is kept because of its caution for `ignore`, `generate` or `tools`, no other file that
     it embeds or includes was offered for deletion, within README.md's limits.
+15. A folder that can't be read keeps its undecided line, even if it's skipped or left out, or is
+    inside one that is, since it may hold links.
 
 ## Other rules
 - A tag that Go sets by itself, such as `cgo` or `go1.21`, is never guessed. A file that hangs on
@@ -70,8 +70,8 @@
   the files beside it are spared.
 - A link that a pattern names is spared, and so is its file, since GODEBUG can make Go follow it.
 - If several files embed one, its explanation names the first in the report's order.
-- A file or a subfolder that can't be read is undecided, and the run goes on. That includes a
-  subfolder that's skipped, or in one that is, since it may hold links.
+- A file or a subfolder that can't be read is undecided, and the run goes on. If the subfolder
+  would get a skipped line, it gets both.
 - Paths begin with the source folder as it was given. If that can't be printed exactly, no file is
   dead or stranded.
 - If a file has several reasons to be spared, its explanation gives just one.

@@ -538,6 +538,12 @@ test "in a folder that's left out, only a folder that can't be read is undecided
     == ["sub: skipped", "sub/locked: the folder can't be read: access is denied"]
 }
 
+test "a folder that can't be read is undecided, even if it's left out itself" {
+  file_details.chmod("src/sub", 0)
+  expect without_sub()
+    == ["a_plan9.go: dead", "sub: the folder can't be read: access is denied", "sub: skipped"]
+}
+
 table Folder    | path: Str        | is_skipped: Bool {
   top           | "v"              | false
   inner         | "v/v"            | false
