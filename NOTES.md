@@ -1,7 +1,15 @@
 # Notes
 
 ## Open questions about the spec
-None.
+- **Should `CAUTION: tools other than Go may build it` spare what that file includes?** For now it
+  doesn't, since only the cautions for `ignore`, `generate` and `tools` were asked for. So whoever
+  keeps such a C file may still delete its header.
+- **Should a link that's kept keep what it leads to, if it was judged dead?** For now it may not, in
+  two cases where both names have lines, and whose answers weren't to change:
+  - gen.go is a link to _gen.go, which is tagged `ignore`. Both are dead, and only the link has the
+    caution.
+  - m_linux.go -> l.go -> a_plan9.go, which needs `windows`, and Windows is dropped. l.go is
+    stranded, and spares the other two. Deleting it breaks m_linux.go, which Go opens on Linux.
 
 ## Rules that must always hold
 1. A file is never called dead while some supported platform, with some choice of its custom tags,
@@ -85,6 +93,7 @@ None.
   anywhere.
 - An include's last part follows its last `/`. If it has a `\`, the name after that is reached too,
   as on Windows. A CR alone ends a line, and a byte-order mark may come first, as compilers allow.
+- A file with a caution is spared if a header that it spares includes it in turn.
 - An include that reaches a link spares the link and its file.
 - A folder that's left out is still built, so its links, embeds and includes still spare files
   outside it. Its includers have no line, so they count as undecided, even those that would be dead.

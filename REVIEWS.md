@@ -1,4 +1,5 @@
 # Reviews
+Bugs 1 and 2, and the second review's first three gaps, have been fixed since.
 
 ## 2027-01-06, at 3ff0255
 Two bugs. In both, deleting a file that's called dead breaks a build, and both need a symbolic link.
