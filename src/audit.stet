@@ -495,6 +495,12 @@ pub fn audit(folder: Path, shown_folder: Str, question: Question) -> List<Findin
     }
   }
 
+  prove every examine_file(_, _, _) returned link {
+    every finding in findings {
+      if link.lost_target == base_name(finding.name) { not finding.is_deletable() }
+    }
+  }
+
   findings.retain(finding => finding.has_line)
   findings.sort_by(finding => finding.name[..])
   findings

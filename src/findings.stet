@@ -46,7 +46,7 @@ pub spec fn only_spares(was: [Finding], now: [Finding]) -> Bool {
   now.size == was.size and every at in 0..now.size { now[at].is_same_or_spared(was[at]) }
 }
 
-// Whether this is a link that the report doesn't call dead, which deleting the other would break.
+// Whether this is a link that isn't dead or has no line, which deleting the other would break.
 pub spec fn Finding.needs(self, other: Finding) -> Bool {
   @is_link
     and not (@has_line and @status is :dead)
