@@ -810,6 +810,163 @@ test "a stranded file with a caution spares a stranded one that it includes" wit
   ]
 }
 
+const custom_tags_row = "only | linux/amd64 | go1.26 cgo | a b\n"
+
+test "one step is enough for one custom tag, and a tag that's off takes none" with scenarios {
+  run = run_on(
+    custom_tags_row,
+    sources: [
+      ("both.go", tagged("a && b")),
+      ("never.go", tagged("a && !a")),
+      ("nine.go", tagged("plan9 && a")),
+      ("one.go", tagged("a")),
+    ],
+    options: "--max-steps 1",
+  )
+  expect run.exit_code == 1
+  expect run.stdout.lines() == [
+    "undecided\tsrc/both.go\ton only, the search ran out of steps",
+    "undecided\tsrc/never.go\ton only, the search ran out of steps",
+    "dead\tsrc/nine.go\tits constraint needs plan9 && a; on only, plan9 is off",
+    "live\tsrc/one.go\tonly (linux/amd64) with a",
+  ]
+}
+
+test "a file is undecided if its conditions are refused, and dead if they can't be met"
+    with scenarios {
+  run = run_on(custom_tags_row, [
+    ("c_test.go", "package p\n\nimport \"C\"\n"),
+    ("deep.go", tagged("a" + " || a".repeat(199))),
+    ("deeper.go", tagged("a" + " || a".repeat(200))),
+    ("doc.go", "package documentation\n"),
+    ("never.go", tagged("a && !a")),
+    ("two_plan9.go", "//go:build a\n//go:build b\n\npackage p\n"),
+  ])
+  expect run.exit_code == 1
+  expect run.stdout.lines() == [
+    "undecided\tsrc/c_test.go\tit doesn't begin as valid Go: a test can't use cgo",
+    "live\tsrc/deep.go\tonly (linux/amd64) with a",
+    "undecided\tsrc/deeper.go\tits constraint is more than 200 levels deep",
+    "dead\tsrc/doc.go\tGo ignores package documentation",
+    "dead\tsrc/never.go\tits constraint needs a && !a; "
+      + "on only, no choice of tags satisfies a && !a",
+    "undecided\tsrc/two_plan9.go\tits constraint is malformed: "
+      + "there's more than one //go:build line",
+  ]
+}
+
+test "a row's family, release and compiler set tags that it doesn't list" with scenarios {
+  rows = """
+    phone  | android/arm64 | go1.26 !boringcrypto |
+    legacy | linux/amd64   | go1.18 gccgo         | boringcrypto
+    """
+  run = run_on(rows, [
+    ("a_linux.go", "package p\n"),
+    ("boring.go", tagged("boringcrypto")),
+    ("gcc.go", tagged("!gc")),
+    ("other.go", tagged("!unix")),
+  ])
+  expect run.exit_code == 1
+  expect run.stdout.lines() == [
+    "live\tsrc/a_linux.go\tphone (android/arm64) with no custom tags",
+    "live\tsrc/boring.go\tlegacy (linux/amd64) with goexperiment.boringcrypto",
+    "live\tsrc/gcc.go\tlegacy (linux/amd64) with no custom tags",
+    "undecided\tsrc/other.go\ton legacy, the table has to say how Go sets unix",
+  ]
+}
+
+test "with no platform left, a dead file keeps its caution and a stranded one has none"
+    with scenarios {
+  sources = [
+    ("a.go", "//go:build linux || ignore\n\npackage p\n"),
+    ("defs.h", "// Sizes.\n"),
+    ("probe.s", "//go:build ignore\n\n#include \"defs.h\"\n"),
+    ("race.go", "//go:build race\n\npackage p\n"),
+  ]
+  run = run_on(only_row, sources, "--all-sources --drop only")
+  expect run.exit_code == 1
+  expect run.stdout.lines() == [
+    "stranded\tsrc/a.go\tbuilt today on only (linux/amd64) with no custom tags; "
+      + "no platform is left",
+    "undecided\tsrc/defs.h\tprobe.s includes it",
+    "dead\tsrc/probe.s\tits constraint needs ignore; on only, ignore is off; "
+      + "CAUTION: files tagged ignore are often run by name, as by go generate",
+    "stranded\tsrc/race.go\tundecided today; no platform is left",
+  ]
+}
+
+test "an embed or a path that can't be printed is given as the reason before an include"
+    with scenarios {
+  sources = [
+    ("a.s", "#include \"both_aix.h\"\n#include \"one_plan9.h\"\n#include \"t\tb_plan9.h\"\n"),
+    ("both_aix.h", "// Sizes.\n"),
+    ("main.go", "package p\n\nimport \"embed\"\n\n//go:embed both_aix.h\nvar files embed.FS\n"),
+    ("one_plan9.h", "// Sizes.\n"),
+    ("t\tb_plan9.h", "// Sizes.\n"),
+  ]
+  run = run_on(only_row, sources, "--all-sources")
+  expect run.exit_code == 1
+  expect run.stdout.lines() == [
+    "live\tsrc/a.s\tonly (linux/amd64) with no custom tags",
+    "undecided\tsrc/both_aix.h\tmain.go embeds it",
+    "live\tsrc/main.go\tonly (linux/amd64) with no custom tags",
+    "undecided\tsrc/one_plan9.h\ta.s includes it",
+    "undecided\tsrc/t\u{fffd}b_plan9.h\tits path can't be printed exactly",
+  ]
+}
+
+test "files with cautions can spare each other, but none spares itself" with scenarios {
+  run = run_on(
+    only_row,
+    sources: [
+      ("a.go", "package p\n"),
+      ("back_plan9.h", "#include \"probe.s\"\n"),
+      ("gen1.go", "//go:build ignore\n\n" + embedding("//go:embed gen*.go")),
+      ("gen2.go", "//go:build generate\n\n" + embedding("//go:embed gen*.go")),
+      ("probe.s", "//go:build tools\n\n#include \"back_plan9.h\"\n"),
+      ("self.s", "//go:build ignore\n\n#include \"self.s\"\n"),
+    ],
+    options: "--all-sources",
+  )
+  expect run.exit_code == 1
+  expect run.stdout.lines() == [
+    "live\tsrc/a.go\tonly (linux/amd64) with no custom tags",
+    "undecided\tsrc/back_plan9.h\tprobe.s includes it",
+    "undecided\tsrc/gen1.go\tgen2.go embeds it",
+    "undecided\tsrc/gen2.go\tgen1.go embeds it",
+    "undecided\tsrc/probe.s\tback_plan9.h includes it",
+    "dead\tsrc/self.s\tits constraint needs ignore; on only, ignore is off; "
+      + "CAUTION: files tagged ignore are often run by name, as by go generate",
+  ]
+}
+
+test "a companion that's only dead for want of a Go file spares nothing that it includes"
+    with scenarios {
+  sources = [
+    ("nine/p_plan9.go", "package p\n"),
+    ("nine/x.c", "#include \"x_aix.h\"\n"),
+    ("nine/x_aix.h", "// Sizes.\n"),
+    ("odd/typo.go", "//go:build linux &&\n\npackage p\n"),
+    ("odd/y.s", "// Calls.\n"),
+  ]
+  run = run_on(only_row, sources, "--all-sources")
+  expect run.exit_code == 1
+  expect run.stdout.lines() == [
+    "dead\tsrc/nine/p_plan9.go\tits name needs plan9; on only, plan9 is off",
+    "dead\tsrc/nine/x.c\tno Go file in its folder is compiled with it; "
+      + "CAUTION: tools other than Go may build it",
+    "dead\tsrc/nine/x_aix.h\tits name needs aix; on only, aix is off",
+    "undecided\tsrc/odd/typo.go\tits constraint is malformed: unexpected end of expression",
+    "undecided\tsrc/odd/y.s\ton only, it may be compiled with typo.go, "
+      + "whose conditions aren't known",
+  ]
+}
+
+test "a platform that isn't in the table can't be dropped" with scenarios {
+  expect run_on(only_row, [("a.go", "package p\n")], "--drop mac")
+    == refusal("there's no platform named mac to drop")
+}
+
 // From here on, what the command prints for a generated table is compared with go/build.
 
 table Target | goos: Str | goarch: Str {
