@@ -241,7 +241,7 @@ fn examine_source(name: Str, source: [u8], package: read Package?, question: Que
     undecided(name, e.message())
   }
 
-  if finding.status == :dead and not finding.has_caution { return finding }
+  if finding.counts_as() == :dead { return finding }
 
   // Most files never mention embed, and needn't be sent to Go again.
   if is_companion(name) or not source.contains("embed") { return finding }

@@ -91,16 +91,15 @@ pub fn Embeds.of(findings: [Finding], entries: [io.WalkEntry]) -> Embeds {
   embeds
 }
 
-// Returns the first file that embeds this one, by naming it or a folder above it. A file with a
-// caution doesn't count as its own embedder.
+// Returns the first file that embeds this one, by naming it or a folder above it.
 pub fn Embeds.embedder_of(self, file: Finding) -> Text? {
   var found = List<Text>(), path = file.name[..], is_hidden = false
   loop {
     for takes_hidden in [false, true] {
       if (takes_hidden or not is_hidden)
-          and @embedders.get(Reach { path, takes_hidden }) is some(embedders) {
-        first = if file.has_caution { embedders.other_than(file.name) } else { embedders.first() }
-        if first is some(embedder) { found.push(embedder) }
+          and @embedders.get(Reach { path, takes_hidden }) is some(embedders)
+          and embedders.paths.first_where(other => file.can_be_spared_by(other)) is some(first) {
+        found.push(first)
       }
     }
 

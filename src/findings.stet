@@ -25,10 +25,19 @@ pub data Finding {
   is_link: Bool = false,
   has_line: Bool = true,            // Some files are only examined for the sake of others.
   lost_target: Text? = none,        // the last name in a link that wasn't followed
-  embed_patterns: List<Text> = [],  // from its //go:embed lines, unless it's dead with no caution
+  embed_patterns: List<Text> = [],  // from its //go:embed lines, unless it counts as dead
 }
 
 pub fn Finding.is_deletable(self) -> Bool { @status is :dead | :stranded }
+
+// The file's status as an embedder or an includer. Whoever heeds a caution keeps the file, and so
+// needs all that it embeds or includes.
+pub fn Finding.counts_as(self) -> Status {
+  if @has_caution { :undecided } else { @status }
+}
+
+// A file with a caution doesn't spare itself, or nobody would see the caution.
+pub fn Finding.can_be_spared_by(self, path: Str) -> Bool { path != @name or not @has_caution }
 
 pub fn Finding.spare(edit self, explanation: Str) {
   @status = :undecided

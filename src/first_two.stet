@@ -15,6 +15,4 @@ pub fn FirstTwo.add(edit self, path: Text) -> Bool {
   @paths.size > size_before
 }
 
-pub fn FirstTwo.first(self) -> Text? { @paths.first() }
-
 pub fn FirstTwo.other_than(self, own: Str) -> Text? { @paths.first_where(path => path != own) }

@@ -111,7 +111,7 @@ pub fn Includes.of(findings: [Finding], entries: [io.WalkEntry]) -> Includes {
     }
 
     // This comes after the links, since a caution doesn't make a link spare its file.
-    if file.has_caution { status = :undecided }
+    status = Finding { ..file, status }.counts_as()
     if status == :dead or searched.has((at, status == :stranded)) { continue }
 
     is_reached = includes.first_includer(file.name, is_stranded: false) is not none
