@@ -1,9 +1,10 @@
 // Withdraws the advice to delete a file, if a build may include it.
 import io
 import system
-import ./findings { FileId, Finding, base_name, only_spares }
+import ./findings { FileId, Finding, Status, base_name, only_spares }
 import ./first_two { FirstTwo }
 import ./go_syntax { GoSyntax }
+import ./links { Links }
 import ./sources
 
 const blank = ascii_set(" \t")
@@ -52,19 +53,19 @@ fn may_import_c(source: [u8]) -> Bool {
 }
 
 // Returns the names that a file includes, or none if it isn't searched until an include reaches it.
-fn search(file: Finding, path: Path, is_reached: Bool) -> Set<Text>? {
+fn search(file: io.WalkEntry, lost_target: Text?, is_reached: Bool) -> Set<Text>? {
   is_go = file.name.ends_with(".go")
   if is_reached or sources.companion(file.name) is some(:plain | :cgo) {
-    if sources.contents(path) is some(source) { return included_names(source, is_go) }
+    if sources.contents(file.path) is some(source) { return included_names(source, is_go) }
 
     // A link that can't be followed may come back into the folder, under the name that it ends in.
     var names = Set<Text>()
-    if file.lost_target is some(name) { names.add(name) }
+    if lost_target is some(name) { names.add(name) }
     return names
   }
 
   if not is_go { return none }
-  names_if_cgo(try sources.contents(path))
+  names_if_cgo(try sources.contents(file.path))
 }
 
 fn names_if_cgo(source: [u8]) -> Set<Text>? {
@@ -78,58 +79,68 @@ data Reach { name: Text, is_stranded: Bool }
 
 pub type Includes { includers: Map<Reach, FirstTwo> = Map() }
 
-// Returns a finding for each entry, since a file that wasn't examined may still be an includer.
-fn by_entry(findings: [Finding], entries: [io.WalkEntry]) -> List<Finding> {
-  examined = Map.of(findings, finding => (finding.name, finding))
-  entries.map(entry => examined.get(entry.name)
-    else Finding { name: entry.name, status: :undecided, explanation: "", has_line: false })
+// The includes and links that have been found so far. Each Int is the position of an entry.
+//
+// An entry is pending at first, and again whenever an includer of its name or a link to its file
+// may change its status. Only the first two includers for each Reach can, and the three links that
+// Links.add names. So the work ends, and doesn't grow with the square of a crowd of namesakes.
+type Chains {
+  named: Map<Text, List<Int>> = Map(),
+  same_file: Map<FileId, List<Int>> = Map(),
+  pending: List<Int> = [],
+  includes: Includes = Includes {},
+  links: Links = Links(),
 }
 
-// Follows the includes among the entries of the source folder, from every file that isn't dead or
-// has a caution. It foresees what links.spare_linked will spare, since those files count too.
+fn Chains.add_entry(edit self, at: Int, path: Str, file: FileId?) {
+  @named.get_or_insert(base_name(path), []).push(at)
+  if file is some(id) { @same_file.get_or_insert(id, []).push(at) }
+  @pending.push(at)
+}
+
+fn Chains.add_include(edit self, includer: Text, status: Status, name: Text) {
+  reached = @named.get(name) else return
+  for is_stranded in [false, true] {
+    if is_stranded and status == :stranded { continue }
+    if @includes.includers.get_or_insert(Reach { name, is_stranded }, FirstTwo()).add(includer) {
+      @pending.extend(reached)
+    }
+  }
+}
+
+// Does to a copy of the finding what Includes.spare and then links.spare_linked will do, as far as
+// that's known yet. Returns the status that it then has as an includer.
+fn Chains.rehearse(edit self, take finding: Finding) -> Status {
+  @includes.spare_file(edit finding)
+  if @links.add(finding) and finding.file is some(id) { @pending.extend(@same_file[id]) }
+  @links.spare_file(edit finding)
+  if finding.has_line { finding.counts_as() } else { :undecided }
+}
+
+// Follows the includes among the entries of the source folder, from every file that won't count as
+// dead once all the sparing is done.
 pub fn Includes.of(findings: [Finding], entries: [io.WalkEntry]) -> Includes {
-  files = by_entry(findings, entries)
-  var named = Map<Text, List<Int>>(), same_file = Map<FileId, List<Int>>()
-  for at, file in files {
-    named.get_or_insert(base_name(file.name), []).push(at)
-    if file.file is some(id) { same_file.get_or_insert(id, []).push(at) }
+  examined = Map.of(findings, finding => (finding.name, finding))
+  var chains = Chains {}
+  for at, entry in entries {
+    chains.add_entry(at, entry.name, examined.get(entry.name)?.file)
   }
 
-  // A file is looked at again whenever it gains an includer or a link, which is six times at most.
-  var includes = Includes {}, links = Map<FileId, FirstTwo>(), searched = Set<(Int, Bool)>()
-  var pending = List.filled_by(files.size, at => at)
-  while pending.pop() is some(at) {
-    file = files[at]
-    var status = if includes.includer_of(file) is none { file.status } else { :undecided }
-    if not file.has_line { status = :undecided }
-    if file.file is some(id) {
-      if file.is_link and status != :dead and links.get_or_insert(id, FirstTwo()).add(file.name) {
-        pending.extend(same_file[id])
-      }
-
-      if links.get(id)?.other_than(file.name) is not none { status = :undecided }
-    }
-
-    // This comes after the links, since a caution doesn't make a link spare its file.
-    status = Finding { ..file, status }.counts_as()
+  // A file that was searched while it was stranded is searched once more if it's spared.
+  var searched = Set<(Int, Bool)>()
+  while chains.pending.pop() is some(at) {
+    entry = entries[at]
+    finding = examined.get(entry.name)
+    status = if finding is some(found) { chains.rehearse(found) } else { Status.undecided }
     if status == :dead or searched.has((at, status == :stranded)) { continue }
 
-    is_reached = includes.first_includer(file.name, is_stranded: false) is not none
-    names = search(file, entries[at].path, is_reached) else continue
+    is_reached = chains.includes.first_includer(entry.name, is_stranded: false) is not none
+    names = search(entry, finding?.lost_target, is_reached) else continue
     searched.add((at, status == :stranded))
-    for name in names {
-      reached = named.get(name) else continue
-      for is_stranded in [false, true] {
-        if is_stranded and status == :stranded { continue }
-        if includes.includers.get_or_insert(Reach { name, is_stranded }, FirstTwo())
-            .add(file.name) {
-          pending.extend(reached)
-        }
-      }
-    }
+    for name in names { chains.add_include(entry.name, status, name) }
   }
 
-  includes
+  chains.includes
 }
 
 fn Includes.first_includer(self, path: Str, is_stranded: Bool) -> Text? {
@@ -146,13 +157,15 @@ pub spec fn Includes.forbids(self, finding: Finding) -> Bool {
   finding.is_deletable() and @includer_of(finding) is not none
 }
 
+fn Includes.spare_file(self, edit finding: Finding) {
+  if finding.is_deletable() and @includer_of(finding) is some(includer) {
+    finding.spare("{includer} includes it")
+  }
+}
+
 pub fn Includes.spare(self, edit findings: List<Finding>) {
   claim only_spares(old findings, findings)
   claim every finding in findings { not @forbids(finding) }
 
-  for edit finding in findings {
-    if finding.is_deletable() and @includer_of(finding) is some(includer) {
-      finding.spare("{includer} includes it")
-    }
-  }
+  for edit finding in findings { @spare_file(edit finding) }
 }
