@@ -46,9 +46,9 @@ fn why_skipped(folder: Str, left_out: LeftOut) -> Str? {
   if left_out.has(folder) { "left out by --leave-out" } else { none }
 }
 
-// Whether a file or a link gets a line in the report, unless it's left out. A companion only does
-// if it has a package.
-fn is_reported(name: Str, package: read Package?) -> Bool {
+// Whether a file or a link belongs to a package that Go's ./... finds, as a Go file or as a
+// companion. Those are the ones that get lines, unless they're left out.
+fn is_in_package(name: Str, package: read Package?) -> Bool {
   package is not none or (name.ends_with(".go") and not is_in_skipped_folder(name))
 }
 
@@ -231,7 +231,12 @@ fn advise(name: Str, file: Needs, package: read Package?, question: Question) ->
   }
 
   explanation = explain.verdict(verdict, alone, file, question.kept, question.dropped)
-  Finding { name, status, explanation: explanation.text, has_caution: explanation.has_caution }
+  Finding {
+    name,
+    status,
+    explanation: explanation.text,
+    has_tag_caution: explanation.has_tag_caution,
+  }
 }
 
 fn examine_source(name: Str, source: [u8], package: read Package?, question: Question) -> Finding {
@@ -254,7 +259,7 @@ fn examine_file(entry: io.WalkEntry, package: read Package?, question: Question)
   proved require suits(package, question)
   claim result.name == entry.name and result.is_link == (entry.stat.kind is :link)
   claim result.has_line
-    == (is_reported(entry.name, package) and not question.left_out.hides(entry.name))
+    == (is_in_package(entry.name, package) and not question.left_out.hides(entry.name))
 
   // Whatever its status, a source file's finding says which file it is, if that could be found.
   claim if question.covers(entry.name) { io.stat(entry.path) called }
@@ -278,7 +283,7 @@ fn examine_file(entry: io.WalkEntry, package: read Package?, question: Question)
     }
 
   is_link = entry.stat.kind == :link
-  has_line = is_reported(entry.name, package) and not question.left_out.hides(entry.name)
+  has_line = is_in_package(entry.name, package) and not question.left_out.hides(entry.name)
   lost_target = if is_link { target_name(entry.path) } else { none }
 
   // A link with any other name only matters as a step on the way from one that Go compiles.
@@ -356,7 +361,7 @@ pub fn audit(folder: Path, shown_folder: Str, question: Question) -> List<Findin
   claim if succeeds {
     any io.walk(_, _, _) returned entries {
       every entry in entries {
-        if entry.stat.kind is not :folder and is_reported(entry.name, none) {
+        if entry.stat.kind is not :folder and is_in_package(entry.name, none) {
           examine_file(entry, _, _) returned _
         }
       }
@@ -392,7 +397,7 @@ pub fn audit(folder: Path, shown_folder: Str, question: Question) -> List<Findin
   claim if succeeds {
     every examine_file(_, _, _) returned link {
       every finding in result {
-        if link.needs(finding) or link.lost_target == base_name(finding.name) {
+        if link.is_link_keeping(finding) or link.lost_target == base_name(finding.name) {
           finding.status is not :dead | :stranded
         }
       }
@@ -448,7 +453,7 @@ pub fn audit(folder: Path, shown_folder: Str, question: Question) -> List<Findin
     invariant every done in entries[..at] {
       if done.stat.kind is :link
           or (done.stat.kind is not :folder
-            and is_reported(done.name, package_of(done.name, packages))) {
+            and is_in_package(done.name, package_of(done.name, packages))) {
         examine_file(done, _, _) returned _
       }
     }
@@ -460,7 +465,7 @@ pub fn audit(folder: Path, shown_folder: Str, question: Question) -> List<Findin
       if why_skipped(entry.name, question.left_out) is some(explanation) {
         findings.push(Finding { name: entry.name, status: :skipped, explanation })
       }
-    } else if entry.stat.kind == :link or is_reported(entry.name, package) {
+    } else if entry.stat.kind == :link or is_in_package(entry.name, package) {
       // A file that's left out is examined too, since it may embed a link to one that isn't.
       findings.push(examine_file(entry, package, question))
     }
@@ -491,7 +496,7 @@ pub fn audit(folder: Path, shown_folder: Str, question: Question) -> List<Findin
 
   prove every examine_file(_, _, _) returned link {
     every finding in findings {
-      if link.needs(finding) { not finding.is_deletable() }
+      if link.is_link_keeping(finding) { not finding.is_deletable() }
     }
   }
 

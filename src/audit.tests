@@ -590,7 +590,7 @@ test "leaving folders out changes just what the ticket says" (drawn: [Named?; 4]
 
 // From here on, a slow model follows generated includes by the ticket's rules. These are its files,
 // in the report's order, each with its status before any is spared. "" stands for no line.
-table Node          | path: Str          | status: Str | is_searched: Bool | has_caution: Bool {
+table Node          | path: Str          | status: Str | is_searched: Bool | has_tag_caution: Bool {
   stranded_header   | "a_windows.h"      | "stranded"  | true              | false
   dead_header       | "b_aix.h"          | "dead"      | true              | false
   dead_cgo          | "c_aix.go"         | "dead"      | true              | false
@@ -622,7 +622,7 @@ fn spared_by_model(written: [Include], linked: Node?) -> Map<Node, Text> {
     for target in present {
       for includer in reverse present {
         contents = if includer == :stranded_link { linked else includer } else { includer }
-        is_kept = spared.has(includer) or contents.has_caution
+        is_kept = spared.has(includer) or contents.has_tag_caution
         status = if is_kept { "undecided" } else { includer.status }
         names_it = written.any(include => {
           include.from == contents and base_name(include.to.path) == base_name(target.path)
@@ -647,7 +647,7 @@ test "includes spare just what a slow model does" (drawn: [Include?; 18], link_t
   write("p.go", "package p")
   for node in Node.all {
     if node == :stranded_link { continue }
-    constraint = if node.has_caution { "//go:build windows || ignore\n\n" } else { "" }
+    constraint = if node.has_tag_caution { "//go:build windows || ignore\n\n" } else { "" }
     top = if node is :dead_cgo | :cgo_generator {
       "package p\nimport \"C\"\n"
     } else {
@@ -676,7 +676,7 @@ test "includes spare just what a slow model does" (drawn: [Include?; 18], link_t
 }
 
 // The same for generated embeds. Go ignores the first file's name, so it earns no caution.
-table Embedder   | path: Str | constraint: Str    | status: Status | has_caution: Bool {
+table Embedder   | path: Str | constraint: Str    | status: Status | has_tag_caution: Bool {
   draft          | "_a.go"   | "ignore"           | :dead          | false
   generator      | "b.go"    | "ignore"           | :dead          | true
   dead           | "c.go"    | "plan9"            | :dead          | false
@@ -718,7 +718,7 @@ test "embeds spare just what a slow model does" (drawn: [Embed?; 6]) {
     }
 
     first = Embedder.all.first_where(other => {
-      counts = if other.has_caution { other != file } else { other.status != :dead }
+      counts = if other.has_tag_caution { other != file } else { other.status != :dead }
       counts and takes_in(written, other, file)
     })
 
@@ -726,7 +726,7 @@ test "embeds spare just what a slow model does" (drawn: [Embed?; 6]) {
       expect (finding.status, finding.explanation) == (:undecided, "gen/{embedder.path} embeds it")
     } else {
       expect finding.status == file.status
-      expect finding.explanation.contains("CAUTION") == file.has_caution
+      expect finding.explanation.contains("CAUTION") == file.has_tag_caution
     }
   }
 }

@@ -49,10 +49,10 @@ fn is_portable(name: Str) -> Bool {
 }
 
 // A file or a folder that a pattern names. With `all:`, it takes in the hidden names below it too.
-data Reach { path: Text, takes_hidden: Bool }
+data Embedded { path: Text, takes_hidden: Bool }
 
 pub type Embeds {
-  embedders: Map<Reach, FirstTwo> = Map(),
+  embedders: Map<Embedded, FirstTwo> = Map(),
   modules: Set<Text> = Set(),  // the folders that have a go.mod
 }
 
@@ -82,8 +82,8 @@ pub fn Embeds.of(findings: [Finding], entries: [io.WalkEntry]) -> Embeds {
 
   for (folder, pattern), first_two in by_pattern {
     for path in matches(pattern.trim_prefix("all:"), folder, listing) {
-      reach = Reach { path, takes_hidden: pattern.starts_with("all:") }
-      edit known = embeds.embedders.get_or_insert(reach, FirstTwo())
+      embedded = Embedded { path, takes_hidden: pattern.starts_with("all:") }
+      edit known = embeds.embedders.get_or_insert(embedded, FirstTwo())
       for embedder in first_two.paths { _ = known.add(embedder) }
     }
   }
@@ -97,7 +97,7 @@ pub fn Embeds.embedder_of(self, file: Finding) -> Text? {
   loop {
     for takes_hidden in [false, true] {
       if (takes_hidden or not is_hidden)
-          and @embedders.get(Reach { path, takes_hidden }) is some(embedders)
+          and @embedders.get(Embedded { path, takes_hidden }) is some(embedders)
           and embedders.paths.first_where(other => file.can_be_spared_by(other)) is some(first) {
         found.push(first)
       }

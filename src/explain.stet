@@ -8,8 +8,8 @@ import ./verdicts { Doubt, Example, Verdict }
 const no_go_file =
   "no Go file in its folder is compiled with it; CAUTION: tools other than Go may build it"
 
-// has_caution is about the cautions for a RiskyTag, and not the one in no_go_file.
-pub data Explanation { text: Text, has_caution: Bool = false }
+// has_tag_caution is about the cautions for a RiskyTag, and not the one in no_go_file.
+pub data Explanation { text: Text, has_tag_caution: Bool = false }
 
 // `alone` is the verdict from the file's own needs, which leaves out a companion's package.
 pub fn verdict(
@@ -124,7 +124,7 @@ fn why_dead(needs: Needs, platforms: [Platform], all: Text) -> Explanation {
   risky = RiskyTag.all.filter(tag => tags.has(tag.name))
   for tag in risky { parts.push("CAUTION: {tag.caution}") }
 
-  Explanation { text: parts.join("; "), has_caution: not risky.is_empty() }
+  Explanation { text: parts.join("; "), has_tag_caution: not risky.is_empty() }
 }
 
 // Says why a platform that was ruled out can't satisfy the condition.

@@ -20,7 +20,7 @@ pub data Finding {
   name: Text,  // the path below the source folder
   status: Status,
   explanation: Text,
-  has_caution: Bool = false,  // for ignore, generate or tools, even if it has since been spared
+  has_tag_caution: Bool = false,  // for ignore, generate or tools, even if it has since been spared
   file: FileId? = none,
   is_link: Bool = false,
   has_line: Bool = true,            // Some files are only examined for the sake of others.
@@ -30,14 +30,14 @@ pub data Finding {
 
 pub fn Finding.is_deletable(self) -> Bool { @status is :dead | :stranded }
 
-// The file's status as an embedder or an includer. Whoever heeds a caution keeps the file, and so
-// needs all that it embeds or includes.
+// The file's status as an embedder or an includer. Whoever heeds the caution for a tag keeps the
+// file, and so needs all that it embeds or includes.
 pub fn Finding.counts_as(self) -> Status {
-  if @has_caution { :undecided } else { @status }
+  if @has_tag_caution { :undecided } else { @status }
 }
 
-// A file with a caution doesn't spare itself, or nobody would see the caution.
-pub fn Finding.can_be_spared_by(self, path: Str) -> Bool { path != @name or not @has_caution }
+// A file with such a caution doesn't spare itself, or nobody would see the caution.
+pub fn Finding.can_be_spared_by(self, path: Str) -> Bool { path != @name or not @has_tag_caution }
 
 pub fn Finding.spare(edit self, explanation: Str) {
   @status = :undecided
@@ -56,7 +56,7 @@ pub spec fn only_spares(was: [Finding], now: [Finding]) -> Bool {
 }
 
 // Whether this is a link that isn't dead or has no line, which deleting the other would break.
-pub spec fn Finding.needs(self, other: Finding) -> Bool {
+pub spec fn Finding.is_link_keeping(self, other: Finding) -> Bool {
   @is_link
     and not (@has_line and @status is :dead)
     and @name != other.name

@@ -75,15 +75,15 @@ fn names_if_cgo(source: [u8]) -> Set<Text>? {
 }
 
 // The files with one name. Those that are stranded are only spared by an includer that isn't.
-data Reach { name: Text, is_stranded: Bool }
+data Namesakes { name: Text, is_stranded: Bool }
 
-pub type Includes { includers: Map<Reach, FirstTwo> = Map() }
+pub type Includes { includers: Map<Namesakes, FirstTwo> = Map() }
 
 // The includes and links that have been found so far. Each Int is the position of an entry.
 //
 // An entry is pending at first, and again whenever an includer of its name or a link to its file
-// may change its status. Only the first two includers for each Reach can, and the three links that
-// Links.add names. So the work ends, and doesn't grow with the square of a crowd of namesakes.
+// may change its status. Only the first two includers of any Namesakes can, and the three links
+// that Links.add names. So the work ends, and doesn't grow with the square of a crowd of namesakes.
 type Chains {
   named: Map<Text, List<Int>> = Map(),
   same_file: Map<FileId, List<Int>> = Map(),
@@ -102,7 +102,8 @@ fn Chains.add_include(edit self, includer: Text, status: Status, name: Text) {
   reached = @named.get(name) else return
   for is_stranded in [false, true] {
     if is_stranded and status == :stranded { continue }
-    if @includes.includers.get_or_insert(Reach { name, is_stranded }, FirstTwo()).add(includer) {
+    if @includes.includers.get_or_insert(Namesakes { name, is_stranded }, FirstTwo())
+        .add(includer) {
       @pending.extend(reached)
     }
   }
@@ -144,7 +145,7 @@ pub fn Includes.of(findings: [Finding], entries: [io.WalkEntry]) -> Includes {
 }
 
 fn Includes.first_includer(self, path: Str, is_stranded: Bool) -> Text? {
-  (try @includers.get(Reach { name: base_name(path), is_stranded })).other_than(path)
+  (try @includers.get(Namesakes { name: base_name(path), is_stranded })).other_than(path)
 }
 
 // Returns the first other file whose include would spare this one.

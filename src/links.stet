@@ -50,7 +50,7 @@ spec fn Links.keep(self, finding: Finding) -> Bool {
 // that has no line.
 pub fn Links.add(edit self, link: Finding) -> Bool {
   claim every other: Finding {
-    if link.needs(other) or (old self).keep(other) { @keep(other) }
+    if link.is_link_keeping(other) or (old self).keep(other) { @keep(other) }
   }
 
   if not link.is_link { return false }
@@ -79,7 +79,7 @@ pub fn spare_linked(edit findings: List<Finding>) {
   claim only_spares(old findings, findings)
   claim every link in old findings {
     every finding in findings {
-      if link.needs(finding) { finding.status is not :dead | :stranded }
+      if link.is_link_keeping(finding) { finding.status is not :dead | :stranded }
     }
   }
 
