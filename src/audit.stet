@@ -13,17 +13,11 @@ import ./left_out { LeftOut }
 import ./links
 import ./needs { Needs }
 import ./packages { GoFile, Package, is_dead_beside, is_valid_beside }
-import ./platforms { Platform }
+import ./scope { Scope }
 import ./sources { is_companion }
 import ./verdicts { Example, Verdict, is_dead }
 
-pub data Question {
-  kept: List<Platform>,
-  dropped: List<Platform>,
-  max_steps: Size,
-  all_sources: Bool = false,
-  left_out: LeftOut = LeftOut.of([]),
-}
+pub data Question { scope: Scope, all_sources: Bool = false, left_out: LeftOut = LeftOut.of([]) }
 
 fn Question.covers(self, name: Str) -> Bool {
   name.ends_with(".go") or (@all_sources and is_companion(name))
@@ -86,7 +80,7 @@ spec fn is_read_into(entry: io.WalkEntry, go_files: [GoFile]) -> Bool {
 
 // Returns the package in each folder that has both a Go file and a companion that's to be judged.
 fn read_packages(entries: [io.WalkEntry], question: Question) -> Map<Text, Package> {
-  claim every _, package in result { package.is_for(question.kept, question.dropped) }
+  claim every _, package in result { package.is_for(question.scope) }
 
   // A package has every Go file of its folder, and no others.
   claim every folder, package in result { come_from(package.go_files, folder, entries) }
@@ -123,9 +117,7 @@ fn read_packages(entries: [io.WalkEntry], question: Question) -> Map<Text, Packa
   }
 
   var packages = Map<Text, Package>()
-  for folder, files in go_files {
-    packages[folder] = Package.of(files, question.kept, question.dropped, question.max_steps)
-  }
+  for folder, files in go_files { packages[folder] = Package.of(files, question.scope) }
 
   packages
 }
@@ -142,12 +134,12 @@ fn undecided(name: Str, explanation: Str) -> Finding {
 }
 
 // Whether a finding is true of a file that has this condition.
-spec fn is_true_of(finding: Finding, condition: Condition, question: Question) -> Bool {
+spec fn is_true_of(finding: Finding, condition: Condition, scope: Scope) -> Bool {
   match finding.status {
-    :dead => is_dead(condition, question.kept) and is_dead(condition, question.dropped)
-    :stranded => is_dead(condition, question.kept)
+    :dead => is_dead(condition, scope.kept) and is_dead(condition, scope.dropped)
+    :stranded => is_dead(condition, scope.kept)
     :live => any example: Example {
-      example.is_valid(condition, question.kept)
+      example.is_valid(condition, scope.kept)
         and finding.explanation == explain.example_text(example)
     }
     :undecided => true
@@ -156,18 +148,13 @@ spec fn is_true_of(finding: Finding, condition: Condition, question: Question) -
 }
 
 // The same for a companion, in a folder that has these Go files.
-spec fn is_true_beside(
-  finding: Finding,
-  own: Condition,
-  go_files: [GoFile],
-  question: Question,
-) -> Bool {
+spec fn is_true_beside(finding: Finding, own: Condition, go_files: [GoFile], scope: Scope) -> Bool {
   match finding.status {
-    :dead => is_dead_beside(own, go_files, question.kept)
-      and is_dead_beside(own, go_files, question.dropped)
-    :stranded => is_dead_beside(own, go_files, question.kept)
+    :dead =>
+      is_dead_beside(own, go_files, scope.kept) and is_dead_beside(own, go_files, scope.dropped)
+    :stranded => is_dead_beside(own, go_files, scope.kept)
     :live => any example: Example {
-      is_valid_beside(example, own, go_files, question.kept)
+      is_valid_beside(example, own, go_files, scope.kept)
         and finding.explanation == explain.example_text(example)
     }
     :undecided => true
@@ -175,20 +162,15 @@ spec fn is_true_beside(
   }
 }
 
-spec fn is_true_in(
-  finding: Finding,
-  own: Condition,
-  package: read Package?,
-  question: Question,
-) -> Bool {
+spec fn is_true_in(finding: Finding, own: Condition, package: read Package?, scope: Scope) -> Bool {
   match package {
-    none => is_true_of(finding, own, question)
-    some(beside) => is_true_beside(finding, own, beside.go_files, question)
+    none => is_true_of(finding, own, scope)
+    some(beside) => is_true_beside(finding, own, beside.go_files, scope)
   }
 }
 
-spec fn suits(package: read Package?, question: Question) -> Bool {
-  if package is some(beside) { beside.is_for(question.kept, question.dropped) }
+spec fn suits(package: read Package?, scope: Scope) -> Bool {
+  if package is some(beside) { beside.is_for(scope) }
 }
 
 spec fn stands_for(status: Status, verdict: Verdict) -> Bool {
@@ -200,27 +182,21 @@ spec fn stands_for(status: Status, verdict: Verdict) -> Bool {
   }
 }
 
-fn advise(name: Str, file: Needs, package: read Package?, question: Question) -> Finding {
-  proved require suits(package, question)
-  claim result.name == name and is_true_in(result, file.condition(), package, question)
+fn advise(name: Str, file: Needs, package: read Package?, scope: Scope) -> Finding {
+  proved require suits(package, scope)
+  claim result.name == name and is_true_in(result, file.condition(), package, scope)
 
   // No verdict is passed off as another, or as undecided.
   claim match package {
-    none => stands_for(
-      result.status,
-      verdicts.judge(file.condition(), question.kept, question.dropped, question.max_steps),
-    )
-    some(beside) => stands_for(
-      result.status,
-      beside.judge(file.condition(), question.kept, question.dropped, question.max_steps),
-    )
+    none => stands_for(result.status, verdicts.judge(file.condition(), scope))
+    some(beside) => stands_for(result.status, beside.judge(file.condition(), scope))
   }
 
   own = file.condition()
-  alone = verdicts.judge(own, question.kept, question.dropped, question.max_steps)
+  alone = verdicts.judge(own, scope)
   verdict = match package {
     none => copy alone
-    some(beside) => beside.judge(own, question.kept, question.dropped, question.max_steps)
+    some(beside) => beside.judge(own, scope)
   }
 
   status: Status = match verdict {
@@ -230,7 +206,7 @@ fn advise(name: Str, file: Needs, package: read Package?, question: Question) ->
     :undecided(_) => :undecided
   }
 
-  explanation = explain.verdict(verdict, alone, file, question.kept, question.dropped)
+  explanation = explain.verdict(verdict, alone, file, scope)
   Finding {
     name,
     status,
@@ -239,10 +215,10 @@ fn advise(name: Str, file: Needs, package: read Package?, question: Question) ->
   }
 }
 
-fn examine_source(name: Str, source: [u8], package: read Package?, question: Question) -> Finding {
-  proved require suits(package, question)
+fn examine_source(name: Str, source: [u8], package: read Package?, scope: Scope) -> Finding {
+  proved require suits(package, scope)
 
-  finding = advise(name, Needs.of(base_name(name), source), package, question) catch e {
+  finding = advise(name, Needs.of(base_name(name), source), package, scope) catch e {
     undecided(name, e.message())
   }
 
@@ -256,7 +232,7 @@ fn examine_source(name: Str, source: [u8], package: read Package?, question: Que
 
 // Go judges a symbolic link by the link's own name, and the contents that it leads to.
 fn examine_file(entry: io.WalkEntry, package: read Package?, question: Question) -> Finding {
-  proved require suits(package, question)
+  proved require suits(package, question.scope)
   claim result.name == entry.name and result.is_link == (entry.stat.kind is :link)
   claim result.has_line
     == (is_in_package(entry.name, package) and not question.left_out.hides(entry.name))
@@ -279,7 +255,7 @@ fn examine_file(entry: io.WalkEntry, package: read Package?, question: Question)
       name == base_name(entry.name)
         and (sources.companion(entry.name) is some(:object)
           or any io.read(path, _) returned contents { path == entry.path and contents == source })
-        and is_true_in(result, file.condition(), package, question)
+        and is_true_in(result, file.condition(), package, question.scope)
     }
 
   is_link = entry.stat.kind == :link
@@ -305,9 +281,9 @@ fn examine_file(entry: io.WalkEntry, package: read Package?, question: Question)
   finding = if target.kind != :file {
     undecided(entry.name, "it isn't a regular file")
   } else if sources.companion(entry.name) == :object {
-    examine_source(entry.name, "", package, question)
+    examine_source(entry.name, "", package, question.scope)
   } else {
-    examine_source(entry.name, io.read(entry.path), package, question) catch e {
+    examine_source(entry.name, io.read(entry.path), package, question.scope) catch e {
       unreadable(entry.name, e)
     }
   }

@@ -1,6 +1,6 @@
 import file_details
 import system { FakeDisk }
-import ./platform_table
+import ./sample_tables { scope_of }
 
 fn disk_with_sources() -> FakeDisk {
   var disk = FakeDisk.new()
@@ -15,11 +15,9 @@ with Fs, Disk, FileInfo, FileControl = disk_with_sources()
 
 // Audits src for Linux, with Windows dropped.
 fn findings(all_sources: Bool = false, leave_out: [Text] = []) -> List<Finding> {
-  all = platform_table.parse("linux | linux/amd64 | |\nwindows | windows/amd64 | |")
+  rows = "linux | linux/amd64 | |\nwindows | windows/amd64 | |"
   audit("src", "src", Question {
-    kept: copy all[..1],
-    dropped: copy all[1..],
-    max_steps: 100,
+    scope: scope_of(rows, drop: 1),
     all_sources,
     left_out: LeftOut.of(leave_out),
   })

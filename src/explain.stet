@@ -2,6 +2,7 @@
 import ./condition { Condition }
 import ./needs { Needs }
 import ./platforms { Platform }
+import ./scope { Scope }
 import ./search
 import ./verdicts { Doubt, Example, Verdict }
 
@@ -12,27 +13,21 @@ const no_go_file =
 pub data Explanation { text: Text, has_tag_caution: Bool = false }
 
 // `alone` is the verdict from the file's own needs, which leaves out a companion's package.
-pub fn verdict(
-  verdict: Verdict,
-  alone: Verdict,
-  needs: Needs,
-  kept: [Platform],
-  dropped: [Platform],
-) -> Explanation {
+pub fn verdict(verdict: Verdict, alone: Verdict, needs: Needs, scope: Scope) -> Explanation {
   claim if verdict is :live(example) { result.text == example_text(example) }
 
-  all_kept = if dropped.is_empty() { "every platform" } else { "every platform that's left" }
+  all_kept = if scope.dropped.is_empty() { "every platform" } else { "every platform that's left" }
   match verdict {
     :live(example) => Explanation { text: example_text(example) }
     :dead => if alone is :dead {
-      why_dead(needs, kept + dropped, "every platform")
+      why_dead(needs, scope.kept + scope.dropped, "every platform")
     } else {
       Explanation { text: no_go_file }
     }
     :stranded(today) => {
       before = today.map(example => "built today on {example_text(example)}") else "undecided today"
       reason = if alone is :dead | :stranded(_) {
-        why_dead(needs, kept, all_kept)
+        why_dead(needs, scope.kept, all_kept)
       } else {
         Explanation { text: no_go_file }
       }
@@ -40,7 +35,7 @@ pub fn verdict(
       Explanation { ..reason, text: "{before}; {reason.text}" }
     }
     :undecided(doubts) => Explanation {
-      text: by_platform(doubts.map(doubt_text), kept.size, all_kept),
+      text: by_platform(doubts.map(doubt_text), scope.kept.size, all_kept),
     }
   }
 }

@@ -1,21 +1,14 @@
 import ./needs { Needs }
-import ./platform_table
+import ./sample_tables { scope_of, three_platforms }
 import ./verdicts
-
-const table_text = """
-  linux | linux/amd64   |      | a b
-  mac   | darwin/arm64  | !cgo | a
-  win   | windows/amd64 | !cgo |
-  """
 
 // Explains a file's verdict, with the last `drop` platforms of the table dropped.
 fn said(constraint: Str, name: Str = "a.go", drop: Size = 0, code: Str = "package p") -> Text {
-  all = platform_table.parse(table_text)
-  (kept, dropped) = (all[..all.size - drop], all[all.size - drop..])
+  scope = scope_of(three_platforms, drop, max_steps: 4)
   file =
     Needs.of(name, if constraint.is_empty() { code } else { "//go:build {constraint}\n{code}" })
-  judged = verdicts.judge(file.condition(), kept, dropped, 4)
-  verdict(judged, judged, file, kept, dropped).text
+  judged = verdicts.judge(file.condition(), scope)
+  verdict(judged, judged, file, scope).text
 }
 
 test "a live file names its platform and tags" {
@@ -27,16 +20,16 @@ test "a dead file names the tags that stand in its way on each platform" {
   expect said("", "a_plan9.go") == "its name needs plan9; on every platform, plan9 is off"
   expect said("!unix || old || older", "a_linux.go")
     == "its name needs linux; its constraint needs !unix || old || older; "
-      + "on linux, unix is on and old, older are off; on mac,win, linux is off"
-  expect said("!linux", code: "package p; import \"C\"")
-    == "its constraint needs !linux; its import of C needs cgo; "
-      + "on linux, linux is on; on mac,win, cgo is off"
+      + "on linux, unix is on and old, older are off; on mac,windows, linux is off"
+  expect said("unix && !linux", code: "package p; import \"C\"")
+    == "its constraint needs unix && !linux; its import of C needs cgo; "
+      + "on linux, linux is on; on mac, cgo is off; on windows, unix is off"
 }
 
 test "a contradiction is shown without the tags that the platform fixes" {
   expect said("unix && a && !a")
     == "its constraint needs unix && a && !a; "
-      + "on linux,mac, no choice of tags satisfies a && !a; on win, unix is off"
+      + "on linux,mac, no choice of tags satisfies a && !a; on windows, unix is off"
 }
 
 test "files that Go ignores say so" {
@@ -47,28 +40,28 @@ test "files that Go ignores say so" {
 }
 
 test "an undecided file says what's missing" {
-  expect said("cgo || race")
+  expect said("(cgo && unix) || race")
     == "on linux, the table has to say how Go sets cgo, race; "
-      + "on mac,win, the table has to say how Go sets race"
+      + "on mac,windows, the table has to say how Go sets race"
   expect said("(a || b) && (a || !b) && (!a || b) && (!a || !b)")
     == "on linux, the search ran out of steps"
 }
 
 test "a stranded file says where it's built today" {
   expect said("!unix", drop: 1)
-    == "built today on win (windows/amd64) with no custom tags; "
+    == "built today on windows (windows/amd64) with no custom tags; "
       + "its constraint needs !unix; on every platform that's left, unix is on"
   expect said("race", drop: 3) == "undecided today; no platform is left"
 }
 
 test "a file that's dead anyway is explained on the dropped platforms too" {
   expect said("!unix && !windows", drop: 1)
-    == "its constraint needs !unix && !windows; on linux,mac, unix is on; on win, windows is on"
+    == "its constraint needs !unix && !windows; on linux,mac, unix is on; on windows, windows is on"
 }
 
 test "an example names every tag that it needs" {
   tags = List.filled_by(100, n => "t{n.zero_pad(2)}")
-  platform = platform_table.parse(table_text)[0]
+  platform = scope_of(three_platforms).kept[0]
   expect example_text(Example { platform, switched_on: tags.reversed() })
     == "linux (linux/amd64) with {tags.join(",")}"
 }

@@ -9,6 +9,7 @@ import ./findings { Finding, Status }
 import ./left_out { LeftOut, NoSuchFolder, is_bare, is_inside, spells }
 import ./platform_table
 import ./platforms { Platform }
+import ./scope { Scope }
 
 // It changes no file, and runs no other program that could.
 claim never uses files except [files.read]
@@ -37,7 +38,7 @@ Options is cli.Cli {
 
 type BadInput { message: Text }
 
-fn split(all: [Platform], drop: [Text], max_steps: Size) -> Question {
+fn split(all: [Platform], drop: [Text], max_steps: Size) -> Scope {
   // Every platform is searched, and is only dropped if it was named.
   claim if succeeds {
     every platform in all {
@@ -68,7 +69,7 @@ fn split(all: [Platform], drop: [Text], max_steps: Size) -> Question {
     }
   }
 
-  Question {
+  Scope {
     kept: all.filter(platform => not drop.has(platform.name)),
     dropped: all.filter(platform => drop.has(platform.name)),
     max_steps,
@@ -81,9 +82,9 @@ fn read_question(options: Options) -> Question {
     any io.read_text(path, _) returned text {
       path == options.platforms.path()
         and platform_table.parse(text) returns all
-        and split(all, options.drop, options.max_steps) returns question
+        and split(all, options.drop, options.max_steps) returns scope
         and identical(result, Question {
-          ..question,
+          scope,
           all_sources: options.all_sources,
           left_out: LeftOut.of(options.leave_out),
         })
@@ -96,7 +97,7 @@ fn read_question(options: Options) -> Question {
   }
 
   Question {
-    ..split(all, options.drop, options.max_steps),
+    scope: split(all, options.drop, options.max_steps),
     all_sources: options.all_sources,
     left_out: LeftOut.of(options.leave_out),
   }
@@ -177,6 +178,6 @@ fn main() -> u8 {
     return report_error(3, "the output is incomplete: {e.unquoted()}")
   }
 
-  io.print_error(summary(findings, has_drop: not question.dropped.is_empty()))
+  io.print_error(summary(findings, has_drop: not question.scope.dropped.is_empty()))
   if findings.any(finding => finding.status == :undecided) { 1 } else { 0 }
 }

@@ -1,6 +1,7 @@
 // Decides the fate of a companion, which is only compiled along with a Go file of its folder.
 import ./condition { Condition }
 import ./platforms { Platform }
+import ./scope { Scope }
 import ./search { Outcome, is_example, never_builds }
 import ./verdicts { Doubt, Example, Survey, Verdict }
 
@@ -131,22 +132,17 @@ pub type Package {
   dropped: List<Choices>,
 }
 
-pub spec fn Package.is_for(self, kept: [Platform], dropped: [Platform]) -> Bool {
-  all_stand_for(@kept, @go_files, kept) and all_stand_for(@dropped, @go_files, dropped)
+pub spec fn Package.is_for(self, scope: Scope) -> Bool {
+  all_stand_for(@kept, @go_files, scope.kept) and all_stand_for(@dropped, @go_files, scope.dropped)
 }
 
-pub fn Package.of(
-  go_files: [GoFile],
-  kept: [Platform],
-  dropped: [Platform],
-  max_steps: Size,
-) -> Package {
-  claim result.go_files == go_files and result.is_for(kept, dropped)
+pub fn Package.of(go_files: [GoFile], scope: Scope) -> Package {
+  claim result.go_files == go_files and result.is_for(scope)
 
   Package {
     go_files,
-    kept: kept.map(platform => Choices.of(go_files, platform, max_steps)),
-    dropped: dropped.map(platform => Choices.of(go_files, platform, max_steps)),
+    kept: scope.kept.map(platform => Choices.of(go_files, platform, scope.max_steps)),
+    dropped: scope.dropped.map(platform => Choices.of(go_files, platform, scope.max_steps)),
   }
 }
 
@@ -175,18 +171,12 @@ fn Package.survey(
   if doubts.is_empty() { :all_ruled_out } else { :in_doubt(doubts) }
 }
 
-pub fn Package.judge(
-  self,
-  own: Condition,
-  kept: [Platform],
-  dropped: [Platform],
-  max_steps: Size,
-) -> Verdict {
-  proved require @is_for(kept, dropped)
+pub fn Package.judge(self, own: Condition, scope: Scope) -> Verdict {
+  proved require @is_for(scope)
 
   // Deleting a dead or a stranded companion changes no build of this package that's kept.
   claim if result is :dead | :stranded(_) {
-    every platform in kept {
+    every platform in scope.kept {
       every file in @go_files {
         every build: Set<Text> {
           if platform.allows(build) and own.holds(build) {
@@ -197,15 +187,17 @@ pub fn Package.judge(
     }
   }
 
-  claim if result is :dead | :stranded(_) { is_dead_beside(own, @go_files, kept) }
-  claim if result is :dead { is_dead_beside(own, @go_files, dropped) }
-  claim if result is :live(example) { is_valid_beside(example, own, @go_files, kept) }
-  claim if result is :stranded(some(example)) { is_valid_beside(example, own, @go_files, dropped) }
+  claim if result is :dead | :stranded(_) { is_dead_beside(own, @go_files, scope.kept) }
+  claim if result is :dead { is_dead_beside(own, @go_files, scope.dropped) }
+  claim if result is :live(example) { is_valid_beside(example, own, @go_files, scope.kept) }
+  claim if result is :stranded(some(example)) {
+    is_valid_beside(example, own, @go_files, scope.dropped)
+  }
 
-  match @survey(own, @kept, kept, max_steps) {
+  match @survey(own, @kept, scope.kept, scope.max_steps) {
     :found(example) => :live(example)
     :in_doubt(doubts) => :undecided(doubts)
-    :all_ruled_out => match @survey(own, @dropped, dropped, max_steps) {
+    :all_ruled_out => match @survey(own, @dropped, scope.dropped, scope.max_steps) {
       :found(example) => :stranded(example)
       :in_doubt(_) => :stranded(none)
       :all_ruled_out => :dead

@@ -1,25 +1,18 @@
 import ./constraints
-import ./platform_table
-
-const table_text = """
-  linux   | linux/amd64   |      | a b
-  mac     | darwin/arm64  | !cgo | a
-  windows | windows/amd64 | cgo  |
-  """
+import ./sample_tables { scope_of, three_platforms }
 
 fn parsed(constraint: Str) -> Condition { constraints.parse(["//go:build {constraint}"]) }
 
 // Judges a companion beside Go files with these constraints, of which "?" is one that isn't known.
 // The last `drop` platforms of the table are dropped.
 fn verdict_on(own: Str, beside: [Str], drop: Size = 0, max_steps: Size = 100) -> Verdict {
-  all = platform_table.parse(table_text)
-  (kept, dropped) = (all[..all.size - drop], all[all.size - drop..])
+  scope = scope_of(three_platforms, drop, max_steps)
   go_files = beside.map(constraint => GoFile {
     name: "x.go",
     condition: if constraint == "?" { none } else { parsed(constraint) },
   })
 
-  Package.of(go_files, kept, dropped, max_steps).judge(parsed(own), kept, dropped, max_steps)
+  Package.of(go_files, scope).judge(parsed(own), scope)
 }
 
 fn example_for(own: Str, beside: [Str], max_steps: Size = 100) -> Text {
@@ -85,7 +78,7 @@ fn Formula.is_true(self, on: [Name]) -> Bool {
 }
 
 test "the platform and its tags agree with a truth table" (own: Formula, beside: [Formula; 3]) {
-  all = platform_table.parse("win | windows/amd64 | | a cgo\nlinux | linux/amd64 | cgo | a b")
+  scope = scope_of("win | windows/amd64 | | a cgo\nlinux | linux/amd64 | cgo | a b")
 
   // Each platform's builds, with the one that has no custom tags first.
   builds: List<(Str, List<Name>, List<Name>)> = [
@@ -105,7 +98,7 @@ test "the platform and its tags agree with a truth table" (own: Formula, beside:
     .map(((platform, _, custom)) => (platform, custom.map(tag => tag.name).join(",")))
 
   go_files = beside.map(file => GoFile { name: "x.go", condition: file.condition() })
-  match Package.of(go_files, all, [], 100).judge(own.condition(), all, [], 100) {
+  match Package.of(go_files, scope).judge(own.condition(), scope) {
     :live(example) => {
       tags = example.switched_on.sorted().join(",")
       expect working.has((example.platform.name, tags))

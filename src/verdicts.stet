@@ -1,6 +1,7 @@
 // Decides a file's fate from a search on each platform.
 import ./condition { Condition }
 import ./platforms { Platform }
+import ./scope { Scope }
 import ./search { is_example, never_builds }
 
 pub data Example { platform: Platform, switched_on: List<Text> }
@@ -49,29 +50,27 @@ fn survey(condition: Condition, platforms: [Platform], max_steps: Size) -> Surve
   if doubts.is_empty() { :all_ruled_out } else { :in_doubt(doubts) }
 }
 
-pub fn judge(
-  condition: Condition,
-  kept: [Platform],
-  dropped: [Platform],
-  max_steps: Size,
-) -> Verdict {
+pub fn judge(condition: Condition, scope: Scope) -> Verdict {
   // Deleting a dead or a stranded file changes no build on a platform that's kept.
   claim if result is :dead | :stranded(_) {
-    every platform in kept {
+    every platform in scope.kept {
       every build: Set<Text> {
         if condition.holds(build) { not platform.allows(build) }
       }
     }
   }
 
-  claim if result is :dead { is_dead(condition, kept) and is_dead(condition, dropped) }
-  claim if result is :live(example) { example.is_valid(condition, kept) }
-  claim if result is :stranded(some(example)) { example.is_valid(condition, dropped) }
+  claim if result is :dead {
+    is_dead(condition, scope.kept) and is_dead(condition, scope.dropped)
+  }
 
-  match survey(condition, kept, max_steps) {
+  claim if result is :live(example) { example.is_valid(condition, scope.kept) }
+  claim if result is :stranded(some(example)) { example.is_valid(condition, scope.dropped) }
+
+  match survey(condition, scope.kept, scope.max_steps) {
     :found(example) => :live(example)
     :in_doubt(doubts) => :undecided(doubts)
-    :all_ruled_out => match survey(condition, dropped, max_steps) {
+    :all_ruled_out => match survey(condition, scope.dropped, scope.max_steps) {
       :found(example) => :stranded(example)
       :in_doubt(_) => :stranded(none)
       :all_ruled_out => :dead

@@ -1,19 +1,11 @@
 import ./constraints
 import ./needs { Needs }
-import ./platform_table
 import ./reference/go_build { GoBuild }
-
-const table_text = """
-  linux   | linux/amd64   |      | a b
-  mac     | darwin/arm64  | !cgo | a
-  windows | windows/amd64 | cgo  |
-  """
+import ./sample_tables { scope_of, three_platforms }
 
 // Judges a constraint, with the last `drop` platforms of the table dropped.
 fn verdict_on(constraint: Str, drop: Size = 0, max_steps: Size = 100) -> Verdict {
-  all = platform_table.parse(table_text)
-  kept = all.size - drop
-  judge(constraints.parse(["//go:build {constraint}"]), all[..kept], all[kept..], max_steps)
+  judge(constraints.parse(["//go:build {constraint}"]), scope_of(three_platforms, drop, max_steps))
 }
 
 test "a live file comes with the first platform that builds it" {
@@ -50,7 +42,7 @@ test "a drop can put a file in doubt, or end the doubt" {
 
 // Fails unless the verdict on a file is what Go does with it, under every choice of custom tags.
 fn expect_go_agrees(name: Str, source: Str, goos: Str, goarch: Str) {
-  table = platform_table.parse("only | {goos}/{goarch} | go1.21 | a b cgo")
+  scope = scope_of("only | {goos}/{goarch} | go1.21 | a b cgo")
   var choices: List<List<Text>> = [[]]
   for tag in ["a", "b", "cgo"] { choices += choices.map(choice => choice + [tag]) }
   working = choices.filter(tags => if name.ends_with(".go") {
@@ -64,7 +56,7 @@ fn expect_go_agrees(name: Str, source: Str, goos: Str, goarch: Str) {
     return
   }
 
-  match judge(file.condition(), table, [], 100) {
+  match judge(file.condition(), scope) {
     :live(example) => expect working.has(example.switched_on.sorted())
     :dead => expect working.is_empty()
     :stranded(_) | :undecided(_) => panic("the table settles every tag")
@@ -73,8 +65,8 @@ fn expect_go_agrees(name: Str, source: Str, goos: Str, goarch: Str) {
   // One working example could hide a condition that's too strict, so try each choice alone too.
   for tags in choices {
     cgo = if tags.has("cgo") { "" } else { "!cgo" }
-    fixed = platform_table.parse("only | {goos}/{goarch} | go1.21 {tags.join(" ")} {cgo} |")
-    verdict = judge(file.condition(), fixed, [], 0)
+    fixed = scope_of("only | {goos}/{goarch} | go1.21 {tags.join(" ")} {cgo} |", max_steps: 0)
+    verdict = judge(file.condition(), fixed)
     expect if working.has(tags) { verdict is :live(_) } else { verdict is :dead }
   }
 }
@@ -231,9 +223,9 @@ test "Go agrees about packages and imports that are close to its special ones" {
 
 test "both names of boringcrypto are one tag" {
   names = ["boringcrypto", "goexperiment.boringcrypto"]
-  table = platform_table.parse("only | linux/amd64 | | {names[each(0, 1)]}")
+  scope = scope_of("only | linux/amd64 | | {names[each(0, 1)]}", max_steps: 9)
   needed = names[each(0, 1)]
-  expect judge(constraints.parse(["//go:build {needed}"]), table, [], 9) is :live(example)
+  expect judge(constraints.parse(["//go:build {needed}"]), scope) is :live(example)
     and GoBuild.compiles(
       "a.go",
       "//go:build {needed}\npackage p",
@@ -241,19 +233,20 @@ test "both names of boringcrypto are one tag" {
       "amd64",
       example.switched_on,
     )
-  expect judge(constraints.parse(["//go:build {names[0]} && !(a || {names[1]})"]), table, [], 9)
-    == :dead
+  expect judge(constraints.parse(["//go:build {names[0]} && !(a || {names[1]})"]), scope) == :dead
 }
 
 test "a row that turns boringcrypto on overrides the * row, by either name" {
-  table =
-    platform_table.parse("* | | !boringcrypto |\nfips | linux/amd64 | goexperiment.boringcrypto |")
-  expect judge(constraints.parse(["//go:build boringcrypto"]), table, [], 9) is :live(_)
+  scope = scope_of(
+    "* | | !boringcrypto |\nfips | linux/amd64 | goexperiment.boringcrypto |",
+    max_steps: 9,
+  )
+  expect judge(constraints.parse(["//go:build boringcrypto"]), scope) is :live(_)
 }
 
 fn verdict_without_unix(implied: Str) -> Verdict {
-  table = platform_table.parse("legacy | linux/amd64 | {implied} |")
-  judge(constraints.parse(["//go:build !unix"]), table, [], 9)
+  scope = scope_of("legacy | linux/amd64 | {implied} |", max_steps: 9)
+  judge(constraints.parse(["//go:build !unix"]), scope)
 }
 
 test "a row from before Go 1.19, which added the tag unix, has to say how it's set" {
