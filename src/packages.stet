@@ -3,7 +3,7 @@ import ./condition { Condition }
 import ./platforms { Platform }
 import ./scope { Scope }
 import ./search { Outcome, is_example, never_builds }
-import ./verdicts { Doubt, Example, Survey, Verdict }
+import ./verdicts { Attempt, Doubt, Example, Verdict }
 
 pub data GoFile { name: Text, condition: Condition? }  // It's none if the condition isn't known.
 
@@ -89,8 +89,6 @@ fn rank(outcome: Outcome) -> (Bool, Int) {
   if outcome is :builds(switched_on) { (false, switched_on.size) } else { (true, 0) }
 }
 
-type Attempt = builds(List<Text>) | ruled_out | in_doubt(Doubt)
-
 // Each choice gets its own steps, so a crowded folder doesn't use them up.
 fn Choices.attempt(self, own: Condition, platform: Platform, max_steps: Size) -> Attempt {
   claim if result is :builds(switched_on) {
@@ -108,11 +106,10 @@ fn Choices.attempt(self, own: Condition, platform: Platform, max_steps: Size) ->
 
   var doubt: Doubt? = none
   for choice in @conditions {
-    match search.search(condition.both(copy open, choice), platform, max_steps) {
+    match verdicts.attempt(condition.both(copy open, choice), platform, max_steps) {
       :builds(switched_on) => return :builds(switched_on)
       :ruled_out => {}
-      :unsettled(tags) => doubt = doubt else :unsettled(platform.name, tags)
-      :out_of_steps => doubt = doubt else :out_of_steps(platform.name)
+      :in_doubt(found) => doubt = doubt else found
     }
   }
 
@@ -146,31 +143,6 @@ pub fn Package.of(go_files: [GoFile], scope: Scope) -> Package {
   }
 }
 
-fn Package.survey(
-  self,
-  own: Condition,
-  choices: [Choices],
-  platforms: [Platform],
-  max_steps: Size,
-) -> Survey {
-  proved require all_stand_for(choices, @go_files, platforms)
-  claim if result is :all_ruled_out { is_dead_beside(own, @go_files, platforms) }
-  claim if result is :found(example) { is_valid_beside(example, own, @go_files, platforms) }
-
-  var doubts = List<Doubt>()
-  for at, platform in platforms {
-    invariant if doubts.is_empty() { is_dead_beside(own, @go_files, platforms[..at]) }
-
-    match choices[at].attempt(own, platform, max_steps) {
-      :builds(switched_on) => return :found(Example { platform, switched_on })
-      :ruled_out => {}
-      :in_doubt(doubt) => doubts.push(doubt)
-    }
-  }
-
-  if doubts.is_empty() { :all_ruled_out } else { :in_doubt(doubts) }
-}
-
 pub fn Package.judge(self, own: Condition, scope: Scope) -> Verdict {
   proved require @is_for(scope)
 
@@ -194,13 +166,9 @@ pub fn Package.judge(self, own: Condition, scope: Scope) -> Verdict {
     is_valid_beside(example, own, @go_files, scope.dropped)
   }
 
-  match @survey(own, @kept, scope.kept, scope.max_steps) {
-    :found(example) => :live(example)
-    :in_doubt(doubts) => :undecided(doubts)
-    :all_ruled_out => match @survey(own, @dropped, scope.dropped, scope.max_steps) {
-      :found(example) => :stranded(example)
-      :in_doubt(_) => :stranded(none)
-      :all_ruled_out => :dead
-    }
-  }
+  verdicts.decide(
+    scope,
+    on_kept: at => @kept[at].attempt(own, scope.kept[at], scope.max_steps),
+    on_dropped: at => @dropped[at].attempt(own, scope.dropped[at], scope.max_steps),
+  )
 }
