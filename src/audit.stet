@@ -6,128 +6,17 @@ import system
 import ./condition { Condition }
 import ./embeds { Embeds }
 import ./explain
-import ./findings { Finding, Status, base_name, folder_of, only_spares }
+import ./findings { Finding, Status, base_name, only_spares }
 import ./go_syntax { GoSyntax }
 import ./includes { Includes }
-import ./left_out { LeftOut }
 import ./links
 import ./needs { Needs }
+import ./package_reader { package_of, read_packages }
 import ./packages { GoFile, Package, is_dead_beside, is_valid_beside }
 import ./scope { Scope }
+import ./selection { Question, is_in_package, why_skipped }
 import ./sources { is_companion }
 import ./verdicts { Example, Verdict, is_dead }
-
-pub data Question { scope: Scope, all_sources: Bool = false, left_out: LeftOut = LeftOut.of([]) }
-
-fn Question.covers(self, name: Str) -> Bool {
-  name.ends_with(".go") or (@all_sources and is_companion(name))
-}
-
-// Go's ./... passes over these. What's in them is often data, so its constraints prove nothing.
-fn is_skipped_folder(name: Str) -> Bool {
-  base_name(name) == "testdata" or needs.is_hidden(base_name(name))
-}
-
-fn is_in_skipped_folder(name: Str) -> Bool {
-  (parent, some(_)) = name.cut_last('/') else return false
-  parent.split('/').any(folder => is_skipped_folder(folder))
-}
-
-// Returns the explanation on a folder's skipped line, if it gets one.
-fn why_skipped(folder: Str, left_out: LeftOut) -> Str? {
-  if is_in_skipped_folder(folder) or left_out.hides(folder) { return none }
-  if is_skipped_folder(folder) { return "Go's ./... passes over this folder" }
-  if left_out.has(folder) { "left out by --leave-out" } else { none }
-}
-
-// Whether a file or a link belongs to a package that Go's ./... finds, as a Go file or as a
-// companion. Those are the ones that get lines, unless they're left out.
-fn is_in_package(name: Str, package: read Package?) -> Bool {
-  package is not none or (name.ends_with(".go") and not is_in_skipped_folder(name))
-}
-
-fn read_go_file(entry: io.WalkEntry) -> GoFile {
-  // Its condition is only known if it was found from this file's own name and contents.
-  claim if result.condition is some(known) {
-    any Needs.of(name, source) returned file {
-      name == base_name(entry.name)
-        and (any io.read(path, _) returned contents { path == entry.path and contents == source })
-        and known == file.condition()
-    }
-  }
-
-  name = base_name(entry.name)
-  source = sources.contents(entry.path) else return GoFile { name, condition: none }
-  GoFile { name, condition: Needs.of(name, source).condition() catch _ { none } }
-}
-
-fn is_go_file(entry: io.WalkEntry) -> Bool {
-  entry.stat.kind != :folder and entry.name.ends_with(".go")
-}
-
-// Whether the Go files were read from entries in this folder, and there's at least one.
-spec fn come_from(go_files: [GoFile], folder: Text, entries: [io.WalkEntry]) -> Bool {
-  not go_files.is_empty() and every file in go_files {
-    any read_go_file(entry) returned read {
-      read == file and entries.has(entry) and is_go_file(entry) and folder_of(entry.name) == folder
-    }
-  }
-}
-
-spec fn is_read_into(entry: io.WalkEntry, go_files: [GoFile]) -> Bool {
-  any read_go_file(read) returned file { read == entry and go_files.has(file) }
-}
-
-// Returns the package in each folder that has both a Go file and a companion that's to be judged.
-fn read_packages(entries: [io.WalkEntry], question: Question) -> Map<Text, Package> {
-  claim every _, package in result { package.is_for(question.scope) }
-
-  // A package has every Go file of its folder, and no others.
-  claim every folder, package in result { come_from(package.go_files, folder, entries) }
-  claim every entry in entries {
-    if is_go_file(entry) and result.get(folder_of(entry.name)) is some(package) {
-      is_read_into(entry, package.go_files)
-    }
-  }
-
-  if not question.all_sources { return Map() }
-
-  var wanted = Set<Text>()
-  for entry in entries {
-    if is_companion(entry.name) and not is_in_skipped_folder(entry.name) {
-      wanted.add(folder_of(entry.name))
-    }
-  }
-
-  var go_files = Map<Text, List<GoFile>>()
-  for at, entry in entries {
-    invariant every folder, files in go_files {
-      wanted.has(folder) and come_from(files, folder, entries)
-    }
-
-    invariant every done in entries[..at] {
-      if is_go_file(done) and wanted.has(folder_of(done.name)) {
-        go_files.get(folder_of(done.name)) is some(files) and is_read_into(done, files)
-      }
-    }
-
-    if is_go_file(entry) and wanted.has(folder_of(entry.name)) {
-      go_files.get_or_insert(folder_of(entry.name), []).push(read_go_file(entry))
-    }
-  }
-
-  var packages = Map<Text, Package>()
-  for folder, files in go_files { packages[folder] = Package.of(files, question.scope) }
-
-  packages
-}
-
-fn package_of(name: Str, packages: Map<Text, Package>) -> read Package? {
-  from packages
-  claim if result is some(package) { packages.get(folder_of(name)) == package }
-
-  if is_companion(name) { packages.get(folder_of(name)) } else { none }
-}
 
 fn undecided(name: Str, explanation: Str) -> Finding {
   Finding { name, status: :undecided, explanation }
@@ -259,7 +148,7 @@ fn examine_file(entry: io.WalkEntry, package: read Package?, question: Question)
     }
 
   is_link = entry.stat.kind == :link
-  has_line = is_in_package(entry.name, package) and not question.left_out.hides(entry.name)
+  has_line = question.gives_line(entry.name, package)
   lost_target = if is_link { target_name(entry.path) } else { none }
 
   // A link with any other name only matters as a step on the way from one that Go compiles.

@@ -1,5 +1,7 @@
 import file_details
 import system { FakeDisk }
+import ./findings { folder_of }
+import ./left_out { LeftOut }
 import ./sample_tables { scope_of }
 
 fn disk_with_sources() -> FakeDisk {

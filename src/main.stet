@@ -4,12 +4,13 @@
 import cli
 import io
 import system
-import ./audit { Question }
+import ./audit
 import ./findings { Finding, Status }
 import ./left_out { LeftOut, NoSuchFolder, is_bare, is_inside, spells }
 import ./platform_table
 import ./platforms { Platform }
 import ./scope { Scope }
+import ./selection { Question }
 
 // It changes no file, and runs no other program that could.
 claim never uses files except [files.read]
