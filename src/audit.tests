@@ -1,6 +1,6 @@
 import file_details
 import system { FakeDisk }
-import ./findings { folder_of }
+import ./findings { Status, folder_of }
 import ./left_out { LeftOut }
 import ./sample_tables { scope_of }
 

@@ -28,6 +28,10 @@ pub data Finding {
   embed_patterns: List<Text> = [],  // from its //go:embed lines, unless it counts as dead
 }
 
+pub fn undecided(name: Str, explanation: Str) -> Finding {
+  Finding { name, status: :undecided, explanation }
+}
+
 pub fn Finding.is_deletable(self) -> Bool { @status is :dead | :stranded }
 
 // The file's status as an embedder or an includer. Whoever heeds the caution for a tag keeps the
