@@ -138,41 +138,44 @@ pub fn examine_file(entry: io.WalkEntry, package: read Package?, question: Quest
         and is_true_in(result, file.condition(), package, question.scope)
     }
 
-  is_link = entry.stat.kind == :link
-  has_line = question.gives_line(entry.name, package)
-  lost_target = if is_link { target_name(entry.path) } else { none }
-
   // A link with any other name only matters as a step on the way from one that Go compiles.
-  if not question.covers(entry.name) {
-    return Finding {
-      ..undecided(entry.name, "it isn't a source file"),
-      is_link,
-      has_line,
-      lost_target,
-    }
+  finding = if question.covers(entry.name) {
+    examine_target(entry, package, question.scope)
+  } else {
+    not_followed(entry, "it isn't a source file")
   }
 
-  found = io.stat(entry.path) catch e {
-    return Finding { ..unreadable(entry.name, e), is_link, has_line, lost_target }
+  Finding {
+    ..finding,
+    is_link: entry.stat.kind == :link,
+    has_line: question.gives_line(entry.name, package),
   }
+}
 
-  target = found
-    else return Finding { ..undecided(entry.name, "it leads to no file"), is_link, has_line }
+// Examines the file that the entry is, or that it leads to.
+fn examine_target(entry: io.WalkEntry, package: read Package?, scope: Scope) -> Finding {
+  proved require suits(package, scope)
+
+  found = io.stat(entry.path) catch e { return not_followed(entry, why_unreadable(e)) }
+  target = found else return undecided(entry.name, "it leads to no file")
   finding = if target.kind != :file {
     undecided(entry.name, "it isn't a regular file")
   } else if sources.companion(entry.name) == :object {
-    examine_source(entry.name, "", package, question.scope)
+    examine_source(entry.name, "", package, scope)
   } else {
-    examine_source(entry.name, io.read(entry.path), package, question.scope) catch e {
-      unreadable(entry.name, e)
+    examine_source(entry.name, io.read(entry.path), package, scope) catch e {
+      undecided(entry.name, why_unreadable(e))
     }
   }
 
-  Finding { ..finding, is_link, has_line, file: (target.device, target.inode) }
+  Finding { ..finding, file: (target.device, target.inode) }
 }
 
-fn unreadable(name: Str, error: io.Error) -> Finding {
-  undecided(name, "it can't be read: {error.reason}")
+fn why_unreadable(error: io.Error) -> Text { "it can't be read: {error.reason}" }
+
+fn not_followed(entry: io.WalkEntry, explanation: Str) -> Finding {
+  lost_target = if entry.stat.kind == :link { target_name(entry.path) } else { none }
+  Finding { ..undecided(entry.name, explanation), lost_target }
 }
 
 // Returns the last name in the path that a link holds, unless even that can't be read.
