@@ -3,33 +3,15 @@
 import io
 import ./embeds { Embeds }
 import ./examine { examine_file }
-import ./findings { Finding, base_name, only_spares, undecided }
+import ./findings { Finding, base_name, undecided }
 import ./includes { Includes }
-import ./links
 import ./package_reader { package_of, read_packages }
 import ./selection { Question, is_in_package, why_skipped }
+import ./sparing
 
 spec fn is_examined(finding: Finding) -> Bool {
   finding.status is :undecided | :skipped
     or any examine_file(_, _, _) returned examined { examined == finding }
-}
-
-fn is_printable(text: Str) -> Bool { text.chars.all(char => not char.is_unsafe_to_print()) }
-
-// A path that's printed with U+FFFD in it may spell the name of another file.
-fn spare_misprinted(edit findings: List<Finding>, shown_folder: Str) {
-  claim only_spares(old findings, findings)
-  claim every finding in findings {
-    if finding.is_deletable() and finding.has_line { finding.is_printed_exactly(shown_folder) }
-  }
-
-  for edit finding in findings {
-    if finding.is_deletable()
-        and finding.has_line
-        and not (is_printable(shown_folder) and is_printable(finding.name)) {
-      finding.spare("its path can't be printed exactly")
-    }
-  }
 }
 
 // Returns the findings in order of name, for a report whose paths begin with `shown_folder`. Fails
@@ -143,6 +125,11 @@ pub fn audit(folder: Path, shown_folder: Str, question: Question) -> List<Findin
     }
 
     invariant every finding in findings { is_examined(finding) }
+    invariant every finding in findings {
+      if finding.has_line and finding.status is :live | :dead | :stranded {
+        not question.left_out.hides(finding.name)
+      }
+    }
 
     package = package_of(entry.name, packages)
     if entry.stat.kind == :folder {
@@ -155,41 +142,7 @@ pub fn audit(folder: Path, shown_folder: Str, question: Question) -> List<Findin
     }
   }
 
-  // spare_linked comes last, since what the others spare may be a link itself.
-  Embeds.of(findings, entries).spare(edit findings)
-  spare_misprinted(edit findings, shown_folder)
-  links.spare_namesakes(edit findings)
-
-  // A file that's been spared for any reason counts as an includer.
-  if question.all_sources { Includes.of(findings, entries).spare(edit findings) }
-  prove every examine_file(_, _, _) returned examined {
-    findings.any(finding => finding.is_same_or_spared(examined))
-  }
-
-  links.spare_linked(edit findings)
-  prove every finding in findings { is_examined(finding) }
-  prove every examine_file(_, _, _) returned examined {
-    if examined.has_line { not question.left_out.hides(examined.name) }
-  }
-
-  prove every finding in findings {
-    if finding.has_line and finding.status is :live | :dead | :stranded {
-      not question.left_out.hides(finding.name)
-    }
-  }
-
-  prove every examine_file(_, _, _) returned link {
-    every finding in findings {
-      if link.is_link_keeping(finding) { not finding.is_deletable() }
-    }
-  }
-
-  prove every examine_file(_, _, _) returned link {
-    every finding in findings {
-      if link.lost_target == base_name(finding.name) { not finding.is_deletable() }
-    }
-  }
-
+  sparing.spare_all(edit findings, entries, shown_folder, question.all_sources)
   findings.retain(finding => finding.has_line)
   findings.sort_by(finding => finding.name[..])
   findings

@@ -130,6 +130,7 @@ pub type Package {
 }
 
 pub spec fn Package.is_for(self, scope: Scope) -> Bool {
+  opaque  // Other modules only pass this on, and their proofs are slow if they look inside.
   all_stand_for(@kept, @go_files, scope.kept) and all_stand_for(@dropped, @go_files, scope.dropped)
 }
 
@@ -165,6 +166,10 @@ pub fn Package.judge(self, own: Condition, scope: Scope) -> Verdict {
   claim if result is :stranded(some(example)) {
     is_valid_beside(example, own, @go_files, scope.dropped)
   }
+
+  // This is what is_for says.
+  prove all_stand_for(@kept, @go_files, scope.kept)
+    and all_stand_for(@dropped, @go_files, scope.dropped)
 
   verdicts.decide(
     scope,
