@@ -1,36 +1,15 @@
 import file_details
-import system { FakeDisk }
+import system
+import ./fake_folder { audited, disk_with_sources, write, write_embedder }
 import ./findings { Status, folder_of }
-import ./left_out { LeftOut }
-import ./sample_tables { scope_of }
-
-fn disk_with_sources() -> FakeDisk {
-  var disk = FakeDisk.new()
-  for path in ["src/a_plan9.go", "src/sub/b_windows.go"] {
-    disk.files[path] = copy "package p".bytes
-  }
-
-  disk
-}
+import ./left_out
 
 with Fs, Disk, FileInfo, FileControl = disk_with_sources()
-
-// Audits src for Linux, with Windows dropped.
-fn findings(all_sources: Bool = false, leave_out: [Text] = []) -> List<Finding> {
-  rows = "linux | linux/amd64 | |\nwindows | windows/amd64 | |"
-  audit("src", "src", Question {
-    scope: scope_of(rows, drop: 1),
-    all_sources,
-    left_out: LeftOut.of(leave_out),
-  })
-}
-
-fn lines() -> List<Text> { findings().map(finding => finding.line("src")) }
 
 test "what can't be read is undecided" {
   file_details.chmod("src/a_plan9.go", 0)
   file_details.chmod("src/sub", 0)
-  expect lines() == [
+  expect audited().findings.map(finding => finding.line("src")) == [
     "undecided\tsrc/a_plan9.go\tit can't be read: access is denied\n",
     "undecided\tsrc/sub\tthe folder can't be read: access is denied\n",
   ]
@@ -38,29 +17,26 @@ test "what can't be read is undecided" {
 
 test "a pipe isn't waited for" {
   file_details.make_pipe("src/a.go", 0o600)
-  expect lines()[0] == "undecided\tsrc/a.go\tit isn't a regular file\n"
+  expect audited().findings[0].line("src") == "undecided\tsrc/a.go\tit isn't a regular file\n"
 }
 
 test "what's in a folder that Go passes over gets no line" {
   folder = each("testdata", "_old", ".git")
-  Fs.files["src/sub/{folder}/c_plan9.go"] = []
-  Fs.files["src/sub/{folder}/_inner/d.go"] = []
-  expect findings().count(finding => finding.name.contains(folder)) == 1
-  expect findings().any(finding => finding.name == "sub/{folder}" and finding.status == :skipped)
-}
-
-fn statuses() -> List<Text> {
-  findings().map(finding => "{finding.name} {finding.status.name}")
+  write("sub/{folder}/c_plan9.go")
+  write("sub/{folder}/_inner/d.go")
+  expect audited().findings.count(finding => finding.name.contains(folder)) == 1
+  expect audited().findings
+    .any(finding => finding.name == "sub/{folder}" and finding.status == :skipped)
 }
 
 test "tests and vendored files are judged, and only .go files" {
   for path in [
     "vendor/c.go", "testdata2/c_test.go", "cargo", "c.go.txt", "c_plan9.s", "d.go/e.go",
   ] {
-    Fs.files["src/{path}"] = copy "package p".bytes
+    write(path, "package p")
   }
 
-  expect statuses() == [
+  expect audited().statuses() == [
     "a_plan9.go dead",
     "d.go/e.go live",
     "sub/b_windows.go stranded",
@@ -72,33 +48,34 @@ test "tests and vendored files are judged, and only .go files" {
 test "a file that's compiled through a link is spared" {
   file_details.make_symlink("a_plan9.go", "src/x_linux.go")
   file_details.make_symlink("sub/b_windows.go", "src/y.go")
-  expect statuses()
+  expect audited().statuses()
     == ["a_plan9.go undecided", "sub/b_windows.go undecided", "x_linux.go live", "y.go live"]
-  expect findings()[0].explanation == "the link x_linux.go leads to the same file, and isn't dead"
+  expect audited().explained("a_plan9.go")
+    == "undecided: the link x_linux.go leads to the same file, and isn't dead"
 }
 
 test "a link is judged by its own name" {
   file_details.make_symlink("a_plan9.go", "src/x_aix.go")
   file_details.make_symlink("nowhere.go", "src/y.go")
-  expect statuses()
+  expect audited().statuses()
     == ["a_plan9.go dead", "sub/b_windows.go stranded", "x_aix.go dead", "y.go undecided"]
 }
 
 test "a stranded link keeps its file from being dead today" {
   file_details.make_symlink("a_plan9.go", "src/x_windows.go")
-  expect statuses()
+  expect audited().statuses()
     == ["a_plan9.go undecided", "sub/b_windows.go stranded", "x_windows.go stranded"]
 }
 
 test "an undecided link spares its file, whether that's dead or stranded" {
-  for path in ["src/a_plan9.go", "src/sub/b_windows.go"] {
-    Fs.files[path] = copy "//go:build cgo || windows\npackage p".bytes  // cgo is unstated.
+  for path in ["a_plan9.go", "sub/b_windows.go"] {
+    write(path, "//go:build cgo || windows\npackage p")  // cgo is unstated.
   }
 
-  expect statuses() == ["a_plan9.go dead", "sub/b_windows.go stranded"]
+  expect audited().statuses() == ["a_plan9.go dead", "sub/b_windows.go stranded"]
   file_details.make_symlink("a_plan9.go", "src/x_linux.go")
   file_details.make_symlink("sub/b_windows.go", "src/y_linux.go")
-  expect statuses() == [
+  expect audited().statuses() == [
     "a_plan9.go undecided",
     "sub/b_windows.go undecided",
     "x_linux.go undecided",
@@ -109,20 +86,21 @@ test "an undecided link spares its file, whether that's dead or stranded" {
 test "each link on the way to a file is spared too" {
   file_details.make_symlink("a_plan9.go", "src/x_aix.go")
   file_details.make_symlink("x_aix.go", "src/y.go")
-  expect statuses()
+  expect audited().statuses()
     == ["a_plan9.go undecided", "sub/b_windows.go stranded", "x_aix.go undecided", "y.go live"]
 }
 
 test "a link that leaves the folder spares the files that it may come back to" {
   file_details.make_symlink("../src/sub/b_windows.go", "src/x.go")
-  expect statuses() == ["a_plan9.go dead", "sub/b_windows.go undecided", "x.go undecided"]
-  expect findings()[1].explanation == "the link x.go wasn't followed, and may lead to this file"
+  expect audited().statuses() == ["a_plan9.go dead", "sub/b_windows.go undecided", "x.go undecided"]
+  expect audited().explained("sub/b_windows.go")
+    == "undecided: the link x.go wasn't followed, and may lead to this file"
 }
 
 test "a link that leaves the folder may come back to another link" {
   file_details.make_symlink("a_plan9.go", "src/x_aix.go")
   file_details.make_symlink("../src/x_aix.go", "src/y.go")
-  expect statuses()
+  expect audited().statuses()
     == ["a_plan9.go undecided", "sub/b_windows.go stranded", "x_aix.go undecided", "y.go undecided"]
 }
 
@@ -130,32 +108,36 @@ test "a link in a skipped folder spares its file, since Go can import that folde
   folder = each("_impl", "testdata", ".gen")
   io.make_folders("src/{folder}")
   file_details.make_symlink("../a_plan9.go", "src/{folder}/x.go")
-  expect findings().any(finding => finding.name == "a_plan9.go" and finding.status == :undecided)
+  expect audited().findings
+    .any(finding => finding.name == "a_plan9.go" and finding.status == :undecided)
 }
 
 test "a link in a skipped folder spares its file, even if it's dead by its own name" {
   io.make_folders("src/_impl")
   file_details.make_symlink("../a_plan9.go", "src/_impl/x_aix.go")
-  expect statuses() == ["_impl skipped", "a_plan9.go undecided", "sub/b_windows.go stranded"]
+  expect audited().statuses()
+    == ["_impl skipped", "a_plan9.go undecided", "sub/b_windows.go stranded"]
 }
 
 test "a link that isn't dead is named before one that only has no line" {
   io.make_folders("src/_impl")
   file_details.make_symlink("../a_plan9.go", "src/_impl/x_aix.go")
   file_details.make_symlink("a_plan9.go", "src/y.go")
-  expect said_of("a_plan9.go") == "the link y.go leads to the same file, and isn't dead"
+  expect audited().explained("a_plan9.go")
+    == "undecided: the link y.go leads to the same file, and isn't dead"
 }
 
 test "a folder that can't be searched for links is undecided, even in a skipped one" {
   io.make_folders("src/_impl/locked")
   file_details.chmod("src/_impl/locked", 0)
-  expect statuses()[..2] == ["_impl skipped", "_impl/locked undecided"]
+  expect audited().statuses()[..2] == ["_impl skipped", "_impl/locked undecided"]
 }
 
 test "a link that leaves the folder may come back to a link that isn't a Go file" {
   file_details.make_symlink("a_plan9.go", "src/current")
   file_details.make_symlink("../src/current", "src/x.go")
-  expect statuses() == ["a_plan9.go undecided", "sub/b_windows.go stranded", "x.go undecided"]
+  expect audited().statuses()
+    == ["a_plan9.go undecided", "sub/b_windows.go stranded", "x.go undecided"]
 }
 
 table Place | folder: Str         | way_up: Str {
@@ -180,7 +162,7 @@ test "the advice breaks no chain of links that Go compiles, or that the report d
   leaves_out_sub: Bool,
   all_sources: Bool,
 ) {
-  Fs.files["src/unused_plan9.go"] = copy "package p".bytes
+  write("unused_plan9.go", "package p")
 
   // Each link leads to the one before it, and the first leads to a file that's dead by its name.
   var chain: List<Text> = ["a_plan9.go"], needed_today = 0, needed_after_drop = 0
@@ -199,7 +181,7 @@ test "the advice breaks no chain of links that Go compiles, or that the report d
     if link.ending is :kept { needed_after_drop = chain.size }
   }
 
-  report = findings(all_sources, leave_out: if leaves_out_sub { ["sub"] } else { [] })
+  report = audited(all_sources, leave_out: if leaves_out_sub { ["sub"] } else { [] }).findings
   expect report.any(finding => finding.name == "unused_plan9.go" and finding.status == :dead)
   for finding in report {
     expect not (finding.status == :dead and chain[..needed_today].has(finding.name))
@@ -214,29 +196,20 @@ test "the advice breaks no chain of links that Go compiles, or that the report d
   }
 }
 
-// Writes a file below src that has one //go:embed line.
-fn write_embedder(name: Str, patterns: Str, top: Str = "package p\nimport \"embed\"") {
-  Fs.files["src/{name}"] = copy "{top}\n//go:embed {patterns}\nvar files embed.FS".bytes
-}
-
-fn said_of(name: Str) -> Text {
-  finding = findings().first_where(finding => finding.name == name) else return "nothing"
-  if finding.status == :undecided { finding.explanation } else { finding.status.name }
-}
-
 test "the first embedder in the report is named, whichever pattern is closest" {
   write_embedder("z.go", "sub/b_windows.go")
-  expect said_of("sub/b_windows.go") == "z.go embeds it"
+  expect audited().explained("sub/b_windows.go") == "undecided: z.go embeds it"
   write_embedder("sub/c.go", "*.go")
-  expect said_of("sub/b_windows.go") == "sub/c.go embeds it"
+  expect audited().explained("sub/b_windows.go") == "undecided: sub/c.go embeds it"
   write_embedder("sub.go", each("sub", "all:sub", "sub/b_windows.go"))
-  expect said_of("sub/b_windows.go") == "sub.go embeds it"
+  expect audited().explained("sub/b_windows.go") == "undecided: sub.go embeds it"
 }
 
 test "a dead file spares nothing that it embeds, even if it's spared itself" {
   write_embedder("a_plan9.go", "sub")
   write_embedder("main.go", "a_plan9.go")
-  expect statuses() == ["a_plan9.go undecided", "main.go live", "sub/b_windows.go stranded"]
+  expect audited().statuses()
+    == ["a_plan9.go undecided", "main.go live", "sub/b_windows.go stranded"]
 }
 
 test "an undecided embedder counts, whatever left it in doubt" {
@@ -247,72 +220,65 @@ test "an undecided embedder counts, whatever left it in doubt" {
     "pakage p\nimport \"embed\"",
   )
   write_embedder("x_test.go", "a_plan9.go", top)
-  expect said_of("a_plan9.go") == "x_test.go embeds it"
+  expect audited().explained("a_plan9.go") == "undecided: x_test.go embeds it"
 }
 
 test "an embedder that can't be read spares nothing" {
   write_embedder("main.go", "a_plan9.go")
   file_details.chmod("src/main.go", 0)
-  expect said_of("a_plan9.go") == "dead"
+  expect audited().status_of("a_plan9.go") == "dead"
 }
 
 test "a link embeds from its own folder" {
   write_embedder("c_plan9.go", "*_windows.go a_plan9.go")
   file_details.make_symlink("../c_plan9.go", "src/sub/x.go")
-  expect said_of("sub/b_windows.go") == "sub/x.go embeds it"
-  expect said_of("a_plan9.go") == "dead"
+  expect audited().explained("sub/b_windows.go") == "undecided: sub/x.go embeds it"
+  expect audited().status_of("a_plan9.go") == "dead"
 }
 
 test "a link that a pattern names is spared with its file, since Go can be told to follow it" {
   file_details.make_symlink("../a_plan9.go", "src/sub/x_aix.go")
   write_embedder("main.go", "sub/x*")
-  expect said_of("sub/x_aix.go") == "main.go embeds it"
-  expect said_of("a_plan9.go") == "the link sub/x_aix.go leads to the same file, and isn't dead"
+  expect audited().explained("sub/x_aix.go") == "undecided: main.go embeds it"
+  expect audited().explained("a_plan9.go")
+    == "undecided: the link sub/x_aix.go leads to the same file, and isn't dead"
 }
 
 test "a go.mod that leads nowhere doesn't begin another module" {
   file_details.make_symlink("nowhere", "src/sub/go.mod")
   write_embedder("main.go", "sub")
-  expect said_of("sub/b_windows.go") == "main.go embeds it"
+  expect audited().explained("sub/b_windows.go") == "undecided: main.go embeds it"
 }
 
 test "the embedder's own folder isn't read as a pattern" {
-  Fs.files["src/[s]ub/b_windows.go"] = copy "package p".bytes
+  write("[s]ub/b_windows.go", "package p")
   write_embedder("[s]ub/main.go", "b_*")
-  expect said_of("[s]ub/b_windows.go") == "[s]ub/main.go embeds it"
-  expect said_of("sub/b_windows.go") == "stranded"
+  expect audited().explained("[s]ub/b_windows.go") == "undecided: [s]ub/main.go embeds it"
+  expect audited().status_of("sub/b_windows.go") == "stranded"
 }
 
 test "the run goes on past a pattern that Go refuses" {
   refused = each("[", "\\", "\"\"", ".", "..", "/", "all:", "../src/x", "missing", `"\xff"`)
   write_embedder("main.go", "{refused} a_plan9.go \"unclosed")
-  expect statuses() == ["a_plan9.go undecided", "main.go live", "sub/b_windows.go stranded"]
+  expect audited().statuses()
+    == ["a_plan9.go undecided", "main.go live", "sub/b_windows.go stranded"]
 }
 
 test "a link that's kept for its unprintable name keeps its file too" {
   file_details.make_symlink("a_plan9.go", "src/x\t_aix.go")
-  expect said_of("x\t_aix.go") == "its path can't be printed exactly"
-  expect said_of("a_plan9.go") == "the link x\t_aix.go leads to the same file, and isn't dead"
+  expect audited().explained("x\t_aix.go") == "undecided: its path can't be printed exactly"
+  expect audited().explained("a_plan9.go")
+    == "undecided: the link x\t_aix.go leads to the same file, and isn't dead"
 }
 
 test "an unprintable name doesn't matter in a link that gets no line" {
   io.make_folders("src/_impl")
   file_details.make_symlink("../a_plan9.go", "src/_impl/x\t_aix.go")
-  expect said_of("a_plan9.go")
-    == "the link _impl/x\t_aix.go leads to the same file, and gets no line"
+  expect audited().explained("a_plan9.go")
+    == "undecided: the link _impl/x\t_aix.go leads to the same file, and gets no line"
 }
 
 // From here on, the companions are judged too.
-
-fn write(name: Str, contents: Str = "") { Fs.files["src/{name}"] = copy contents.bytes }
-
-fn verdict_on(name: Str) -> Text {
-  finding =
-    findings(all_sources: true).first_where(found => found.name == name) else return "nothing"
-  "{finding.status.name}: {finding.explanation}"
-}
-
-fn status_of(name: Str) -> Text { verdict_on(name).cut(':').0 }
 
 const no_go_file =
   "no Go file in its folder is compiled with it; CAUTION: tools other than Go may build it"
@@ -324,9 +290,11 @@ test "a companion only gets a line beside a Go file, outside skipped folders" {
     write(name)
   }
 
-  expect status_of(each("lib/a.s", "_old/a.s", "a.C", "a.s.txt", "s", "d.s")) == "nothing"
+  expect audited(all_sources: true)
+      .status_of(each("lib/a.s", "_old/a.s", "a.C", "a.s.txt", "s", "d.s"))
+    == "no line"
   write("lib/_b.go", "package p")
-  expect verdict_on("lib/a.s") == "dead: {no_go_file}"
+  expect audited(all_sources: true).explained("lib/a.s") == "dead: {no_go_file}"
 }
 
 test "a companion's own conditions are the reason only if they're enough" {
@@ -335,10 +303,11 @@ test "a companion's own conditions are the reason only if they're enough" {
   write("a_windows.s")
   write("b.s", "//go:build !ignore")
   today = "stranded: built today on windows (windows/amd64) with no custom tags"
-  expect verdict_on("sub/a.s") == "{today}; {no_go_file}"
-  expect verdict_on("sub/a_windows.s")
+  report = audited(all_sources: true)
+  expect report.explained("sub/a.s") == "{today}; {no_go_file}"
+  expect report.explained("sub/a_windows.s")
     == "{today}; its name needs windows; on linux, windows is off"
-  expect verdict_on(each("a_windows.s", "b.s")) == "dead: {no_go_file}"
+  expect report.explained(each("a_windows.s", "b.s")) == "dead: {no_go_file}"
 }
 
 test "a Go file whose conditions aren't known leaves its neighbor undecided" {
@@ -354,7 +323,7 @@ test "a Go file whose conditions aren't known leaves its neighbor undecided" {
     }
   }
 
-  expect verdict_on("a.s")
+  expect audited(all_sources: true).explained("a.s")
     == "undecided: on linux, it may be compiled with x_plan9.go, whose conditions aren't known"
 }
 
@@ -362,7 +331,8 @@ test "a Go file counts for its folder under its own name, even if it's a link or
   write("a.s")
   write("sub/a.s")
   file_details.make_symlink("../a_plan9.go", "src/sub/x.go")
-  expect [status_of("a_plan9.go"), status_of("a.s"), status_of("sub/a.s")]
+  report = audited(all_sources: true)
+  expect [report.status_of("a_plan9.go"), report.status_of("a.s"), report.status_of("sub/a.s")]
     == ["undecided", "dead", "live"]
 }
 
@@ -372,8 +342,9 @@ test "a companion that can't be read is undecided, unless Go wouldn't read it" {
     file_details.chmod("src/{name}", 0)
   }
 
-  expect verdict_on("a.s") == "undecided: it can't be read: access is denied"
-  expect status_of("a.syso") == "dead"
+  report = audited(all_sources: true)
+  expect report.explained("a.s") == "undecided: it can't be read: access is denied"
+  expect report.status_of("a.syso") == "dead"
 }
 
 test "a companion link is judged by its own name and folder, and spares its file" {
@@ -390,8 +361,9 @@ test "a companion link is judged by its own name and folder, and spares its file
     ("no_go/x_aix.s", "undecided"),
   )
   file_details.make_symlink("../a_aix.s", system.any_path("src/{link}"))
-  expect status_of("a_aix.s") == expected
-  expect (status_of(link) == "nothing") == (folder_of(link) is "_impl" | "no_go")
+  report = audited(all_sources: true)
+  expect report.status_of("a_aix.s") == expected
+  expect (report.status_of(link) == "no line") == (folder_of(link) is "_impl" | "no_go")
 }
 
 test "a companion is spared if it's embedded or unprintable, and embeds nothing itself" {
@@ -399,15 +371,16 @@ test "a companion is spared if it's embedded or unprintable, and embeds nothing 
   write_embedder("b.s", "a_plan9.go")
   write("a_aix.c")
   write("b\t_aix.h")
-  expect verdict_on("a_aix.c") == "undecided: main.go embeds it"
-  expect verdict_on("b\t_aix.h") == "undecided: its path can't be printed exactly"
-  expect status_of("a_plan9.go") == "dead"
+  report = audited(all_sources: true)
+  expect report.explained("a_aix.c") == "undecided: main.go embeds it"
+  expect report.explained("b\t_aix.h") == "undecided: its path can't be printed exactly"
+  expect report.status_of("a_plan9.go") == "dead"
 }
 
 test "includes spare nothing without --all-sources" {
   write("lib/b.c", "#include <a_plan9.go>")
-  expect said_of("a_plan9.go") == "dead"
-  expect verdict_on("a_plan9.go") == "undecided: lib/b.c includes it"
+  expect audited().status_of("a_plan9.go") == "dead"
+  expect audited(all_sources: true).explained("a_plan9.go") == "undecided: lib/b.c includes it"
 }
 
 test "a Go file is searched for includes if it may import C, or an include reaches it" {
@@ -421,23 +394,23 @@ test "a Go file is searched for includes if it may import C, or an include reach
     ("_old/b_aix.go", "package p\nimport \"C\"", "undecided"),
   )
   write(name, "// #include <a_aix.h>\n{code}")
-  expect status_of("a_aix.h") == expected
+  expect audited(all_sources: true).status_of("a_aix.h") == expected
   write("lib/c.c", "#include <{name}>")
-  expect verdict_on("a_aix.h") == "undecided: {name} includes it"
+  expect audited(all_sources: true).explained("a_aix.h") == "undecided: {name} includes it"
 }
 
 test "an object is only searched if an include reaches it" {
   write("lib/b.syso", "#include <a_plan9.go>")
-  expect status_of("a_plan9.go") == "dead"
+  expect audited(all_sources: true).status_of("a_plan9.go") == "dead"
   write("lib/c.c", "#include <b.syso>")
-  expect status_of("a_plan9.go") == "undecided"
+  expect audited(all_sources: true).status_of("a_plan9.go") == "undecided"
 }
 
 test "an includer that can't be read spares nothing, and a pipe isn't waited for" {
   write("lib/b.c", "#include <a_plan9.go>")
   file_details.chmod("src/lib/b.c", 0)
   file_details.make_pipe("src/lib/c.c", 0o600)
-  expect status_of("a_plan9.go") == "dead"
+  expect audited(all_sources: true).status_of("a_plan9.go") == "dead"
 }
 
 test "a file that's spared for any other reason counts as an includer" {
@@ -448,7 +421,7 @@ test "a file that's spared for any other reason counts as an includer" {
   io.make_folders("src/_impl")
   file_details.make_symlink("../unseen_aix.h", "src/_impl/x_aix.go")
   file_details.make_symlink("../src/lost_aix.h", "src/y.h")
-  expect verdict_on("sub/b_windows.go") == "undecided: {name} includes it"
+  expect audited(all_sources: true).explained("sub/b_windows.go") == "undecided: {name} includes it"
 }
 
 test "an included link is spared with its file, even if the link has no line" {
@@ -456,16 +429,17 @@ test "an included link is spared with its file, even if the link has no line" {
   write("lib/c.c", "#include <x_aix.h>")
   link = each("sub/x_aix.h", "lib/x_aix.h")
   file_details.make_symlink("../b_aix.h", system.any_path("src/{link}"))
-  expect verdict_on("b_aix.h")
+  report = audited(all_sources: true)
+  expect report.explained("b_aix.h")
     == "undecided: the link {link} leads to the same file, and isn't dead"
-  expect verdict_on("a_plan9.go") == "undecided: b_aix.h includes it"
+  expect report.explained("a_plan9.go") == "undecided: b_aix.h includes it"
 }
 
 test "an include is followed through a link that leaves the folder and comes back" {
   write("b.inc", "#include <a_plan9.go>")
   write("lib/c.c", "#include <x.inc>")
   file_details.make_symlink("../src/b.inc", "src/x.inc")
-  expect verdict_on("a_plan9.go") == "undecided: b.inc includes it"
+  expect audited(all_sources: true).explained("a_plan9.go") == "undecided: b.inc includes it"
 }
 
 // From here on, folders are left out.
@@ -474,15 +448,7 @@ test "a link can't be left out, and nor can a path through one" {
   write("sub/deep/c.go")
   file_details.make_symlink("sub", "src/link")
   typed = each("link", "link/", "link/deep")
-  expect findings(leave_out: [typed]) fails left_out.NoSuchFolder { .. }
-}
-
-// Returns the report with sub left out. Only an undecided file's explanation is given.
-fn without_sub(all_sources: Bool = false) -> List<Text> {
-  findings(all_sources, leave_out: ["sub"]).map(finding => {
-    said = if finding.status == :undecided { finding.explanation[..] } else { finding.status.name }
-    "{finding.name}: {said}"
-  })
+  expect audited(leave_out: [typed]) fails left_out.NoSuchFolder { .. }
 }
 
 test "a link that's left out still spares its file, even if it's dead by its own name" {
@@ -496,21 +462,26 @@ test "a link that's left out still spares its file, even if it's dead by its own
     ("x_aix.go", "../a_plan9.go", "the link sub/x_aix.go leads to the same file, and gets no line"),
   )
   file_details.make_symlink(system.any_path(target), system.any_path("src/sub/{link}"))
-  expect without_sub() == ["a_plan9.go: {expected}", "sub: skipped"]
+  report = audited(leave_out: ["sub"])
+  expect report.statuses() == ["a_plan9.go undecided", "sub skipped"]
+  expect report.explained("a_plan9.go") == "undecided: {expected}"
 }
 
 test "a link into a folder that's left out keeps its own line" {
   file_details.make_symlink("sub/b_windows.go", "src/x.go")
   write("sub/c.go", "package p")
   file_details.make_symlink("sub/c.go", "src/y_aix.go")
-  expect without_sub() == ["a_plan9.go: dead", "sub: skipped", "x.go: live", "y_aix.go: dead"]
+  expect audited(leave_out: ["sub"]).statuses()
+    == ["a_plan9.go dead", "sub skipped", "x.go live", "y_aix.go dead"]
 }
 
 test "an embedder that's left out still spares a file outside, through a link" {
   file_details.make_symlink("../a_plan9.go", "src/sub/x_aix.go")
   write_embedder("sub/main.go", "x_aix.go")
-  expect without_sub()
-    == ["a_plan9.go: the link sub/x_aix.go leads to the same file, and isn't dead", "sub: skipped"]
+  report = audited(leave_out: ["sub"])
+  expect report.statuses() == ["a_plan9.go undecided", "sub skipped"]
+  expect report.explained("a_plan9.go")
+    == "undecided: the link sub/x_aix.go leads to the same file, and isn't dead"
 }
 
 test "an includer that's left out counts as undecided, whatever its own conditions" {
@@ -518,30 +489,36 @@ test "an includer that's left out counts as undecided, whatever its own conditio
   write("sub/p.go", "package p")
   write(name, "/*\n#include <a_plan9.go>\n#include <d_windows.go>\n*/\npackage p\nimport \"C\"")
   write("d_windows.go", "package p")
-  expect without_sub(all_sources: true)
-    == ["a_plan9.go: {name} includes it", "d_windows.go: {name} includes it", "sub: skipped"]
+  report = audited(all_sources: true, leave_out: ["sub"])
+  expect report.statuses() == ["a_plan9.go undecided", "d_windows.go undecided", "sub skipped"]
+  expect report.explained("a_plan9.go") == "undecided: {name} includes it"
+  expect report.explained("d_windows.go") == "undecided: {name} includes it"
 }
 
 test "a chain of includes is followed through a folder that's left out" {
   write("lib/c.c", "#include <table.inc>")
   write("sub/table.inc", "#include <a_plan9.go>")
-  expect without_sub(all_sources: true) == ["a_plan9.go: sub/table.inc includes it", "sub: skipped"]
+  report = audited(all_sources: true, leave_out: ["sub"])
+  expect report.statuses() == ["a_plan9.go undecided", "sub skipped"]
+  expect report.explained("a_plan9.go") == "undecided: sub/table.inc includes it"
 }
 
 test "in a folder that's left out, only a folder that can't be read is undecided" {
   file_details.chmod("src/sub/b_windows.go", 0)
   file_details.make_symlink("nowhere.go", "src/sub/x.go")
-  expect without_sub() == ["a_plan9.go: dead", "sub: skipped"]
+  expect audited(leave_out: ["sub"]).statuses() == ["a_plan9.go dead", "sub skipped"]
   io.make_folders("src/sub/locked")
   file_details.chmod("src/sub/locked", 0)
-  expect without_sub()[1..]
-    == ["sub: skipped", "sub/locked: the folder can't be read: access is denied"]
+  report = audited(leave_out: ["sub"])
+  expect report.statuses() == ["a_plan9.go dead", "sub skipped", "sub/locked undecided"]
+  expect report.explained("sub/locked") == "undecided: the folder can't be read: access is denied"
 }
 
 test "a folder that can't be read is undecided, even if it's left out itself" {
   file_details.chmod("src/sub", 0)
-  expect without_sub()
-    == ["a_plan9.go: dead", "sub: the folder can't be read: access is denied", "sub: skipped"]
+  report = audited(leave_out: ["sub"])
+  expect report.statuses() == ["a_plan9.go dead", "sub undecided", "sub skipped"]
+  expect report.explained("sub") == "undecided: the folder can't be read: access is denied"
 }
 
 table Folder    | path: Str        | is_skipped: Bool {
@@ -563,7 +540,10 @@ fn Named.typed(self) -> Text {
   "{if @has_dot { "./" } else { "" }}{@folder.path}{if @has_slash { "/" } else { "" }}"
 }
 
-test "leaving folders out changes just what the ticket says" (drawn: [Named?; 4], all: Bool) {
+test "leaving folders out only swaps their files' lines for a skipped one" (
+  drawn: [Named?; 4],
+  all: Bool,
+) {
   for folder in Folder.all {
     for name in ["a.go", "a_aix.go", "a_windows.go", "a_aix.s"] {
       write("{folder.path}/{name}", "package p")
@@ -574,7 +554,7 @@ test "leaving folders out changes just what the ticket says" (drawn: [Named?; 4]
 
   named = drawn.filter_map(name => name)
   paths = named.filter(name => not name.folder.is_skipped).map(name => name.folder.path)
-  var expected = findings(all_sources: all)
+  var expected = audited(all_sources: all).findings
   for path in paths {
     expected.push_unique(Finding {
       name: path,
@@ -584,12 +564,12 @@ test "leaving folders out changes just what the ticket says" (drawn: [Named?; 4]
   }
 
   expected.retain(finding => not paths.any(path => finding.name.starts_with("{path}/")))
-  expect findings(all_sources: all, leave_out: named.map(name => name.typed()))
+  expect audited(all_sources: all, leave_out: named.map(name => name.typed())).findings
     == expected.sorted_by(finding => finding.name[..])
 }
 
-// From here on, a slow model follows generated includes by the ticket's rules. These are its files,
-// in the report's order, each with its status before any is spared. "" stands for no line.
+// A slow model follows generated includes by the rules in README.md. These are its files, in
+// the report's order, each with its status before any is spared. "" stands for no line.
 table Node          | path: Str          | status: Str | is_searched: Bool | has_tag_caution: Bool {
   stranded_header   | "a_windows.h"      | "stranded"  | true              | false
   dead_header       | "b_aix.h"          | "dead"      | true              | false
@@ -665,7 +645,7 @@ test "includes spare just what a slow model does" (drawn: [Include?; 18], link_t
   }
 
   spared = spared_by_model(written, linked)
-  for finding in findings(all_sources: true) {
+  for finding in audited(all_sources: true).findings {
     node = Node.all.first_where(node => node.path == finding.name) else continue
     if spared.get(node) is some(explanation) {
       expect (finding.status, finding.explanation) == (:undecided, explanation)
@@ -704,7 +684,7 @@ test "embeds spare just what a slow model does" (drawn: [Embed?; 6]) {
     write_embedder("gen/{file.path}", patterns.join(" "), top)
   }
 
-  report = findings().filter(finding => folder_of(finding.name) == "gen")
+  report = audited().findings.filter(finding => folder_of(finding.name) == "gen")
   for file in Embedder.all {
     finding = report[Int(file)]
 
