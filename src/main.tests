@@ -3,114 +3,22 @@ import file_details
 import server/scenarios { CommandResult, main_host, run_command, write_file }
 import ./reference/go_build { GoBuild }
 
-const table_text = """
-  *       |               | go1.26 !cgo |
-  linux   | linux/amd64   |             | fast
-  windows | windows/amd64 |             |
+// Each table is named for its rows, and for what sets it apart from the others.
+pub const only_cgo_on = "only | linux/amd64 | go1.26 cgo |\n"
+const only_with_custom_tags = "only | linux/amd64 | go1.26 cgo | a b\n"
+pub const server_cgo_unstated = "server | linux/amd64 | go1.26 |\n"
+
+pub const server_and_win =
+  "server | linux/amd64 | go1.26 | cgo\nwin | windows/amd64 | go1.26 !cgo |\n"
+
+pub const server_and_win_with_custom_tags = """
+  *      |               | go1.26 | fast purego
+  server | linux/amd64   |        | cgo
+  win    | windows/amd64 | !cgo   |
   """
 
-fn with_tool(scene: fn()) {
-  files = [
-    ("table", table_text),
-    ("src/a.go", "package p"),
-    ("src/a_plan9.go", "package p"),
-    ("src/notes.txt", "hello"),
-    ("src/sub_plan9.d/fast.go", "//go:build fast\n\npackage p"),
-    ("src/testdata/b_plan9.go", "package p"),
-  ]
-
-  scenarios.run(main, autostart: false, files: files.map(x => (x.0, x.1.bytes)), scene)
-}
-
-fn line_about(path: Str, arguments: Str = "src table") -> Text {
-  run_command(arguments).stdout.lines().first_where(line => line.contains("\t{path}\t")) else "none"
-}
-
-test "each Go file gets a line" with scenarios {
-  with_tool(() => {
-    stdout = "live\tsrc/a.go\tlinux (linux/amd64) with no custom tags\n"
-      + "dead\tsrc/a_plan9.go\tits name needs plan9; on every platform, plan9 is off\n"
-      + "live\tsrc/sub_plan9.d/fast.go\tlinux (linux/amd64) with fast\n"
-      + "skipped\tsrc/testdata\tGo's ./... passes over this folder\n"
-    expected = CommandResult { stdout, stderr: "2 live, 1 dead, 0 undecided\n" }
-    expect run_command("src table") == expected
-    expect run_command("src/ table") == expected
-  })
-}
-
-test "a drop shows what would be stranded" with scenarios {
-  with_tool(() => {
-    expect line_about("src/a.go", "src table --drop linux")
-      == "live\tsrc/a.go\twindows (windows/amd64) with no custom tags"
-    expect line_about("src/sub_plan9.d/fast.go", "src table --drop linux")
-      == "stranded\tsrc/sub_plan9.d/fast.go\tbuilt today on linux (linux/amd64) with fast; "
-        + "its constraint needs fast; on windows, fast is off"
-    expect run_command("src table --drop linux --drop windows").stderr
-      == "0 live, 1 dead, 2 stranded, 0 undecided\n"
-  })
-}
-
-test "a malformed constraint is undecided, even if the name rules the file out" with scenarios {
-  with_tool(() => {
-    write_file("src/a_plan9.go", "//go:build (a\npackage p")
-    expect line_about("src/a_plan9.go")
-      == "undecided\tsrc/a_plan9.go\tits constraint is malformed: missing close paren"
-    expect run_command("src table").exit_code == 1
-  })
-}
-
-test "a search that runs too long is undecided" with scenarios {
-  with_tool(() => {
-    expect line_about("src/sub_plan9.d/fast.go", "src table --max-steps 0")
-      == "undecided\tsrc/sub_plan9.d/fast.go\ton linux, the search ran out of steps"
-  })
-}
-
-test "a file that isn't Go is undecided, even if the name rules it out" with scenarios {
-  with_tool(() => {
-    write_file("src/a_plan9.go", "hello")
-    expect line_about("src/a_plan9.go")
-      == "undecided\tsrc/a_plan9.go\tit doesn't begin as valid Go: 1:1: expected 'package', found hello"
-  })
-}
-
-test "the search makes 10,000 guesses unless it's told otherwise" with scenarios {
-  with_tool(() => {
-    expect run_command("--help").stdout.contains("(10000 by default)")
-  })
-}
-
-test "a source folder that can't be listed gives no advice" with scenarios {
-  with_tool(() => {
-    main_host().edit_disk(disk => disk.denied = ["src/a_plan9.go"])
-    expect run_command("src table") == refusal("src: access is denied")
-  })
-}
-
-test "a file's name can't forge a line" with scenarios {
-  with_tool(() => {
-    write_file("src/x\ndead\ta.go", "package p")
-    expect run_command("src table").stdout.lines().count(line => line.starts_with("dead")) == 1
-  })
-}
-
-fn refusal(message: Str) -> CommandResult {
-  CommandResult { exit_code: 2, stderr: "unbuilt: {message}\n" }
-}
-
-test "bad input gives no advice" with scenarios {
-  with_tool(() => {
-    write_file("empty", "")
-    expect run_command("src empty") == refusal("empty: it lists no platforms")
-    expect run_command("src nothing") == refusal("nothing: no such file or folder")
-    expect run_command("nothing table") == refusal("nothing: no such file or folder")
-    expect run_command("src table --drop mac") == refusal("there's no platform named mac to drop")
-    expect run_command("src table --max-steps=-1").exit_code == 2
-  })
-}
-
 // Runs the command on just these files, with the table `rows`. Each link is a name and its target.
-fn run_on(
+pub fn run_on(
   rows: Str,
   sources: [(Str, Str)],
   options: Str = "",
@@ -133,14 +41,120 @@ fn run_on(
   outcome
 }
 
-const server_row = "server | linux/amd64 | go1.26 |\n"
+pub fn refusal(message: Str) -> CommandResult {
+  CommandResult { exit_code: 2, stderr: "unbuilt: {message}\n" }
+}
 
-fn embedding(lines: Str) -> Text {
+pub fn tagged(constraint: Str) -> Text { "//go:build {constraint}\n\npackage p\n" }
+
+pub fn embedding(lines: Str) -> Text {
   "package p\n\nimport \"embed\"\n\n{lines}\nvar files embed.FS\n"
 }
 
+const sample_table = """
+  *       |               | go1.26 !cgo |
+  linux   | linux/amd64   |             | fast
+  windows | windows/amd64 |             |
+  """
+
+fn with_sample_files(scene: fn()) {
+  files = [
+    ("table", sample_table),
+    ("src/a.go", "package p"),
+    ("src/a_plan9.go", "package p"),
+    ("src/notes.txt", "hello"),
+    ("src/sub_plan9.d/fast.go", "//go:build fast\n\npackage p"),
+    ("src/testdata/b_plan9.go", "package p"),
+  ]
+
+  scenarios.run(main, autostart: false, files: files.map(x => (x.0, x.1.bytes)), scene)
+}
+
+fn line_about(path: Str, arguments: Str = "src table") -> Text {
+  run_command(arguments).stdout.lines().first_where(line => line.contains("\t{path}\t")) else "none"
+}
+
+test "each Go file gets a line" with scenarios {
+  with_sample_files(() => {
+    stdout = "live\tsrc/a.go\tlinux (linux/amd64) with no custom tags\n"
+      + "dead\tsrc/a_plan9.go\tits name needs plan9; on every platform, plan9 is off\n"
+      + "live\tsrc/sub_plan9.d/fast.go\tlinux (linux/amd64) with fast\n"
+      + "skipped\tsrc/testdata\tGo's ./... passes over this folder\n"
+    expected = CommandResult { stdout, stderr: "2 live, 1 dead, 0 undecided\n" }
+    expect run_command("src table") == expected
+    expect run_command("src/ table") == expected
+  })
+}
+
+test "a drop shows what would be stranded" with scenarios {
+  with_sample_files(() => {
+    expect line_about("src/a.go", "src table --drop linux")
+      == "live\tsrc/a.go\twindows (windows/amd64) with no custom tags"
+    expect line_about("src/sub_plan9.d/fast.go", "src table --drop linux")
+      == "stranded\tsrc/sub_plan9.d/fast.go\tbuilt today on linux (linux/amd64) with fast; "
+        + "its constraint needs fast; on windows, fast is off"
+    expect run_command("src table --drop linux --drop windows").stderr
+      == "0 live, 1 dead, 2 stranded, 0 undecided\n"
+  })
+}
+
+test "a malformed constraint is undecided, even if the name rules the file out" with scenarios {
+  with_sample_files(() => {
+    write_file("src/a_plan9.go", "//go:build (a\npackage p")
+    expect line_about("src/a_plan9.go")
+      == "undecided\tsrc/a_plan9.go\tits constraint is malformed: missing close paren"
+    expect run_command("src table").exit_code == 1
+  })
+}
+
+test "a search that runs too long is undecided" with scenarios {
+  with_sample_files(() => {
+    expect line_about("src/sub_plan9.d/fast.go", "src table --max-steps 0")
+      == "undecided\tsrc/sub_plan9.d/fast.go\ton linux, the search ran out of steps"
+  })
+}
+
+test "a file that isn't Go is undecided, even if the name rules it out" with scenarios {
+  with_sample_files(() => {
+    write_file("src/a_plan9.go", "hello")
+    expect line_about("src/a_plan9.go")
+      == "undecided\tsrc/a_plan9.go\tit doesn't begin as valid Go: 1:1: expected 'package', found hello"
+  })
+}
+
+test "the search makes 10,000 guesses unless it's told otherwise" with scenarios {
+  with_sample_files(() => {
+    expect run_command("--help").stdout.contains("(10000 by default)")
+  })
+}
+
+test "a source folder that can't be listed gives no advice" with scenarios {
+  with_sample_files(() => {
+    main_host().edit_disk(disk => disk.denied = ["src/a_plan9.go"])
+    expect run_command("src table") == refusal("src: access is denied")
+  })
+}
+
+test "a file's name can't forge a line" with scenarios {
+  with_sample_files(() => {
+    write_file("src/x\ndead\ta.go", "package p")
+    expect run_command("src table").stdout.lines().count(line => line.starts_with("dead")) == 1
+  })
+}
+
+test "bad input gives no advice" with scenarios {
+  with_sample_files(() => {
+    write_file("empty", "")
+    expect run_command("src empty") == refusal("empty: it lists no platforms")
+    expect run_command("src nothing") == refusal("nothing: no such file or folder")
+    expect run_command("nothing table") == refusal("nothing: no such file or folder")
+    expect run_command("src table --drop mac") == refusal("there's no platform named mac to drop")
+    expect run_command("src table --max-steps=-1").exit_code == 2
+  })
+}
+
 test "an embedded file is undecided, unless it's live" with scenarios {
-  run = run_on(server_row, [
+  run = run_on(server_cgo_unstated, [
     ("main.go", embedding(`//go:embed tmpl/*.go "_my stub.go"`)),
     ("_my stub.go", "package p\n"),
     ("old_plan9.go", "package p\n"),
@@ -160,7 +174,7 @@ test "an embedded file is undecided, unless it's live" with scenarios {
 }
 
 test "a whole folder is embedded, but its hidden files only by all:" with scenarios {
-  run = run_on(server_row, [
+  run = run_on(server_cgo_unstated, [
     ("web/assets.go", embedding("//go:embed plain\n//go:embed all:every")),
     ("web/z_test.go", embedding("//go:embed plain/deep/a_plan9.go")),
     ("web/plain/deep/a_plan9.go", "package p\n"),
@@ -182,7 +196,7 @@ test "a whole folder is embedded, but its hidden files only by all:" with scenar
 test "any embedder counts that isn't dead, but no string or block comment does" with scenarios {
   quoted = "\n//go:embed t/two_plan9.go\n"
   run = run_on(
-    server_row + "windows | windows/amd64 | go1.26 |\n",
+    server_cgo_unstated + "windows | windows/amd64 | go1.26 |\n",
     sources: [
       ("a_plan9.go", embedding("//go:embed t/one_plan9.go")),
       ("b.go", "package p\n\nimport _ \"embed\"\n\nconst help = `{quoted}`\n\n/*{quoted}*/\n"),
@@ -208,8 +222,6 @@ test "any embedder counts that isn't dead, but no string or block comment does" 
     "dead\tsrc/t/two_plan9.go\tits name needs plan9; on every platform, plan9 is off",
   ]
 }
-
-fn tagged(constraint: Str) -> Text { "//go:build {constraint}\n\npackage p\n" }
 
 test "a feature that the * row implies only reaches its own architecture" with scenarios {
   run = run_on("* | | go1.26 amd64.v3 |\nserver | linux/amd64 | |\narm | linux/arm64 | |\n", [
@@ -285,7 +297,7 @@ test "a row's own feature counts however it's listed, and the other tags still c
 
 test "a row can't have another architecture's feature" with scenarios {
   tags = each("go1.26 | amd64.v3", "amd64.v3 |")
-  expect run_on(server_row + "arm | linux/arm64 | {tags}\n", [("a.go", "package p\n")])
+  expect run_on(server_cgo_unstated + "arm | linux/arm64 | {tags}\n", [("a.go", "package p\n")])
     == refusal("table: line 2: amd64.v3 is a feature of another GOARCH")
 }
 
@@ -310,7 +322,7 @@ test "the same release twice is fine, and a row's replaces the * row's" with sce
 }
 
 test "a dead line never spells a live file's name" with scenarios {
-  run = run_on(server_row, [
+  run = run_on(server_cgo_unstated, [
     ("a\tb.go", tagged("plan9")),
     ("a\u{fffd}b.go", "package p\n"),
     ("c\u{fffd}_plan9.go", "package p\n"),
@@ -324,7 +336,7 @@ test "a dead line never spells a live file's name" with scenarios {
 }
 
 test "files tagged generate or tools are dead, with a caution" with scenarios {
-  run = run_on(server_row, [
+  run = run_on(server_cgo_unstated, [
     ("all.go", tagged("tools || generate || ignore")),
     ("gen.go", tagged("generate")),
     ("plain.go", tagged("!tools")),
@@ -345,12 +357,6 @@ test "files tagged generate or tools are dead, with a caution" with scenarios {
   ]
 }
 
-const cgo_rows = """
-  *      |               | go1.26 | fast purego
-  server | linux/amd64   |        | cgo
-  win    | windows/amd64 | !cgo   |
-  """
-
 test "--all-sources gives companions a line, and nothing changes without it" with scenarios {
   sources = [
     ("p.go", "package p\n"),
@@ -370,7 +376,7 @@ test "--all-sources gives companions a line, and nothing changes without it" wit
     ("testdata/t.go", "package p\n"),
     ("testdata/t_plan9.s", "// Data.\n"),
   ]
-  run = run_on(cgo_rows, sources, "--all-sources")
+  run = run_on(server_and_win_with_custom_tags, sources, "--all-sources")
   expect run.exit_code == 0
   expect run.stdout.lines() == [
     "dead\tsrc/_draft.s\tGo ignores names that begin with _ or .",
@@ -390,7 +396,7 @@ test "--all-sources gives companions a line, and nothing changes without it" wit
   ]
   expect run.stderr == "8 live, 4 dead, 0 undecided\n"
 
-  plain = run_on(cgo_rows, sources)
+  plain = run_on(server_and_win_with_custom_tags, sources)
   expect plain.exit_code == 0
   expect plain.stdout.lines() == [
     "live\tsrc/c.go\tserver (linux/amd64) with cgo",
@@ -412,7 +418,7 @@ test "a companion needs a Go file of its own folder in the same build" with scen
     ("tests/a_windows_test.go", "package p\n"),
     ("tests/asm.s", "// Calls.\n"),
   ]
-  run = run_on(cgo_rows, sources, "--all-sources")
+  run = run_on(server_and_win_with_custom_tags, sources, "--all-sources")
   expect run.exit_code == 0
   expect run.stdout.lines() == [
     "live\tsrc/both/a.go\tserver (linux/amd64) with fast",
@@ -451,7 +457,7 @@ test "an included file is spared, through any chain that doesn't begin at a dead
     ("y_mips.h", "#include \"x_mips.h\"\n"),
     ("unused.inc", "#include \"prose_aix.h\"\n"),
   ]
-  run = run_on(cgo_rows, sources, "--all-sources")
+  run = run_on(server_and_win_with_custom_tags, sources, "--all-sources")
   expect run.exit_code == 1
   expect run.stdout.lines() == [
     "live\tsrc/a_amd64.s\tserver (linux/amd64) with no custom tags",
@@ -482,7 +488,7 @@ test "a stranded includer spares a dead file, but not a stranded one" with scena
     ("com/com_windows.go", "package p\n"),
     ("com/call.s", "// Calls.\n"),
   ]
-  run = run_on(cgo_rows, sources, "--all-sources --drop win")
+  run = run_on(server_and_win_with_custom_tags, sources, "--all-sources --drop win")
   expect run.exit_code == 1
   expect run.stdout.lines() == [
     "undecided\tsrc/abi_windows.h\tsys_linux.s includes it",
@@ -512,7 +518,7 @@ test "an includer with no line reaches every file of that name, in that case" wi
     ("lib/z_plan9.c", "#include \"../two_aix.h\"\n#include \"Case_aix.h\"\n"),
     ("testdata/t.c", "#include<sys/one_aix.h>\n#include \"two_aix.h\"\n"),
   ]
-  run = run_on(cgo_rows, sources, "--all-sources")
+  run = run_on(server_and_win_with_custom_tags, sources, "--all-sources")
   expect run.exit_code == 1
   expect run.stdout.lines() == [
     "dead\tsrc/case_aix.h\tits name needs aix; on every platform, aix is off",
@@ -560,8 +566,6 @@ test "unstated tags, malformed constraints, embeds and cautions work for compani
   ]
 }
 
-const two_rows = "server | linux/amd64 | go1.26 | cgo\nwin | windows/amd64 | go1.26 !cgo |\n"
-
 test "a folder that's left out gets one line, and its files don't count" with scenarios {
   sources = [
     ("a.go", "package p\n"),
@@ -571,7 +575,7 @@ test "a folder that's left out gets one line, and its files don't count" with sc
     ("vendor/x/typo.go", "//go:build linux &&\n\npackage p\n"),
     ("z.go", "package p\n"),
   ]
-  run = run_on(two_rows, sources, "--leave-out vendor")
+  run = run_on(server_and_win, sources, "--leave-out vendor")
   expect run.exit_code == 0
   expect run.stdout.lines() == [
     "live\tsrc/a.go\tserver (linux/amd64) with no custom tags",
@@ -590,7 +594,7 @@ test "a folder that's left out is matched exactly" with scenarios {
     ("vendor-old/o_plan9.go", "package p\n"),
     ("vendored/typo.go", "//go:build linux &&\n\npackage p\n"),
   ]
-  run = run_on(two_rows, sources, "--leave-out vendor")
+  run = run_on(server_and_win, sources, "--leave-out vendor")
   expect run.exit_code == 1
   expect run.stdout.lines() == [
     "dead\tsrc/cmd/vendor/c_plan9.go\tits name needs plan9; on every platform, plan9 is off",
@@ -613,7 +617,7 @@ test "a folder is left out once, however it's named, and those inside it get no 
     ("third/ours_plan9.go", "package p\n"),
   ]
   run = run_on(
-    two_rows,
+    server_and_win,
     sources,
     "--leave-out gen/old --leave-out ./gen/ --leave-out third/party/ --leave-out gen --leave-out docs",
   )
@@ -638,7 +642,7 @@ test "--leave-out works with --drop and --all-sources" with scenarios {
     ("vendor/v_windows.go", "package p\n"),
     ("vendor/v_windows.s", "// Calls.\n"),
   ]
-  run = run_on(two_rows, sources, "--drop win --leave-out vendor --all-sources")
+  run = run_on(server_and_win, sources, "--drop win --leave-out vendor --all-sources")
   expect run.exit_code == 0
   expect run.stdout.lines() == [
     "live\tsrc/a.go\tserver (linux/amd64) with no custom tags",
@@ -658,7 +662,7 @@ test "leaving out a folder that's already skipped changes nothing" with scenario
     ("a.go", "package p\n"),
     ("testdata/t_plan9.go", "package p\n"),
   ]
-  run = run_on(two_rows, sources, "--leave-out testdata --leave-out _old/sub")
+  run = run_on(server_and_win, sources, "--leave-out testdata --leave-out _old/sub")
   expect run.exit_code == 0
   expect run.stdout.lines() == [
     "skipped\tsrc/_old\tGo's ./... passes over this folder",
@@ -686,22 +690,20 @@ test "only a folder below the source folder can be left out" with scenarios {
   untidy = ["././vendor", "vendor//", "vendor//x", "vendor/./x", "vendor/."]
   typed = each(missing[..] + files + not_below + untidy)
   others = each("", "--leave-out vendor")
-  expect run_on(two_rows, sources, "{others} --leave-out={typed}") == no_folder(typed)
+  expect run_on(server_and_win, sources, "{others} --leave-out={typed}") == no_folder(typed)
 }
 
 test "--help describes --leave-out" with scenarios {
-  with_tool(() => {
+  with_sample_files(() => {
     expect run_command("--help").stdout
       .contains("--leave-out FOLDER  leave this folder below SOURCE out of the report")
   })
 }
 
-const only_row = "only | linux/amd64 | go1.26 cgo |\n"
-
 // Runs the command on a file for Plan 9, which has a link to it in `folder`.
 fn run_with_link_in(folder: Str, options: Str = "") -> CommandResult {
   run_on(
-    only_row,
+    only_cgo_on,
     sources: [
       ("app/app.go", "package p\n"),
       ("app/old.go", tagged("plan9")),
@@ -735,7 +737,7 @@ test "a file that's embedded through a link is spared, even from a skipped folde
   (name, source) =
     each(("tmpl_plan9.go", "package p\n"), ("tmpl.go", "//go:build ignore\n\npackage p\n"))
   run = run_on(
-    only_row,
+    only_cgo_on,
     sources: [
       ("main.go", "package main\n\nimport _ \"m/{folder}\"\n"),
       (name, source),
@@ -749,7 +751,7 @@ test "a file that's embedded through a link is spared, even from a skipped folde
 }
 
 test "a generator spares its template, but not itself" with scenarios {
-  run = run_on(only_row, [
+  run = run_on(only_cgo_on, [
     ("a.go", "package p\n"),
     ("gen.go", "//go:build ignore\n\n" + embedding("//go:embed tmpl/_head.go")),
     ("nine.go", "//go:build plan9\n\n" + embedding("//go:embed tmpl/_foot.go")),
@@ -779,7 +781,7 @@ test "a dead file with a caution spares what it includes" with scenarios {
     ("nine_plan9.s", "#include \"d_plan9.h\"\n"),
     ("probe.s", "//go:build tools\n\n#include \"b_plan9.h\"\n"),
   ]
-  run = run_on(only_row, sources, "--all-sources")
+  run = run_on(only_cgo_on, sources, "--all-sources")
   expect run.exit_code == 1
   expect run.stdout.lines() == [
     "live\tsrc/a.go\tonly (linux/amd64) with no custom tags",
@@ -798,7 +800,7 @@ test "a stranded file with a caution spares a stranded one that it includes" wit
     ("defs_windows.h", "// Sizes.\n"),
     ("probe.s", "//go:build windows || ignore\n\n#include \"defs_windows.h\"\n"),
   ]
-  rows = only_row + "win | windows/amd64 | go1.26 !cgo |\n"
+  rows = only_cgo_on + "win | windows/amd64 | go1.26 !cgo |\n"
   run = run_on(rows, sources, "--all-sources --drop win")
   expect run.exit_code == 1
   expect run.stdout.lines() == [
@@ -810,11 +812,9 @@ test "a stranded file with a caution spares a stranded one that it includes" wit
   ]
 }
 
-const custom_tags_row = "only | linux/amd64 | go1.26 cgo | a b\n"
-
 test "one step is enough for one custom tag, and a tag that's off takes none" with scenarios {
   run = run_on(
-    custom_tags_row,
+    only_with_custom_tags,
     sources: [
       ("both.go", tagged("a && b")),
       ("never.go", tagged("a && !a")),
@@ -834,7 +834,7 @@ test "one step is enough for one custom tag, and a tag that's off takes none" wi
 
 test "a file is undecided if its conditions are refused, and dead if they can't be met"
     with scenarios {
-  run = run_on(custom_tags_row, [
+  run = run_on(only_with_custom_tags, [
     ("c_test.go", "package p\n\nimport \"C\"\n"),
     ("deep.go", tagged("a" + " || a".repeat(199))),
     ("deeper.go", tagged("a" + " || a".repeat(200))),
@@ -883,7 +883,7 @@ test "with no platform left, a dead file keeps its caution and a stranded one ha
     ("probe.s", "//go:build ignore\n\n#include \"defs.h\"\n"),
     ("race.go", "//go:build race\n\npackage p\n"),
   ]
-  run = run_on(only_row, sources, "--all-sources --drop only")
+  run = run_on(only_cgo_on, sources, "--all-sources --drop only")
   expect run.exit_code == 1
   expect run.stdout.lines() == [
     "stranded\tsrc/a.go\tbuilt today on only (linux/amd64) with no custom tags; "
@@ -904,7 +904,7 @@ test "an embed or a path that can't be printed is given as the reason before an 
     ("one_plan9.h", "// Sizes.\n"),
     ("t\tb_plan9.h", "// Sizes.\n"),
   ]
-  run = run_on(only_row, sources, "--all-sources")
+  run = run_on(only_cgo_on, sources, "--all-sources")
   expect run.exit_code == 1
   expect run.stdout.lines() == [
     "live\tsrc/a.s\tonly (linux/amd64) with no custom tags",
@@ -917,7 +917,7 @@ test "an embed or a path that can't be printed is given as the reason before an 
 
 test "files with cautions can spare each other, but none spares itself" with scenarios {
   run = run_on(
-    only_row,
+    only_cgo_on,
     sources: [
       ("a.go", "package p\n"),
       ("back_plan9.h", "#include \"probe.s\"\n"),
@@ -949,7 +949,7 @@ test "a companion that's only dead for want of a Go file spares nothing that it 
     ("odd/typo.go", "//go:build linux &&\n\npackage p\n"),
     ("odd/y.s", "// Calls.\n"),
   ]
-  run = run_on(only_row, sources, "--all-sources")
+  run = run_on(only_cgo_on, sources, "--all-sources")
   expect run.exit_code == 1
   expect run.stdout.lines() == [
     "dead\tsrc/nine/p_plan9.go\tits name needs plan9; on only, plan9 is off",
@@ -963,7 +963,7 @@ test "a companion that's only dead for want of a Go file spares nothing that it 
 }
 
 test "a platform that isn't in the table can't be dropped" with scenarios {
-  expect run_on(only_row, [("a.go", "package p\n")], "--drop mac")
+  expect run_on(only_cgo_on, [("a.go", "package p\n")], "--drop mac")
     == refusal("there's no platform named mac to drop")
 }
 
