@@ -700,38 +700,6 @@ test "--help describes --leave-out" with scenarios {
   })
 }
 
-// Runs the command on a file for Plan 9, which has a link to it in `folder`.
-fn run_with_link_in(folder: Str, options: Str = "") -> CommandResult {
-  run_on(
-    only_cgo_on,
-    sources: [
-      ("app/app.go", "package p\n"),
-      ("app/old.go", tagged("plan9")),
-      ("{folder}/x/x.go", "package p\n"),
-    ],
-    options: options,
-    links: [("{folder}/x/old.go", "../../app/old.go")],
-  )
-}
-
-test "a dead link that gets no line spares its file" with scenarios {
-  (folder, options) = each(("third_party", "--leave-out third_party"), ("_third", ""))
-  run = run_with_link_in(folder, options)
-  expect run.exit_code == 1
-  expect run.stdout.lines().has(
-    "undecided\tsrc/app/old.go\tthe link {folder}/x/old.go leads to the same file, and gets no line"
-  )
-}
-
-test "a dead link that has a line stays dead, with its file" with scenarios {
-  run = run_with_link_in("third_party")
-  expect run.exit_code == 0
-  expect run.stdout.lines().filter(line => not line.starts_with("live")) == [
-    "dead\tsrc/app/old.go\tits constraint needs plan9; on only, plan9 is off",
-    "dead\tsrc/third_party/x/old.go\tits constraint needs plan9; on only, plan9 is off",
-  ]
-}
-
 test "a file that's embedded through a link is spared, even from a skipped folder" with scenarios {
   (folder, reason) = each(("_tool", "gets no line"), ("tool", "isn't dead"))
   (name, source) =

@@ -1,13 +1,10 @@
-// A source folder named src on a fake disk, for the tests that audit one.
+// A source folder named src on a fake disk, for the tests that say `with audit`.
 import system { FakeDisk }
-import ./audit
-import ./findings { Finding }
 import ./left_out { LeftOut }
 import ./sample_tables { scope_of }
-import ./selection { Question }
 
 // The first file is dead and the second is stranded, until a test adds something that spares them.
-pub fn disk_with_sources() -> FakeDisk {
+fn disk_with_sources() -> FakeDisk {
   var disk = FakeDisk.new()
   for path in ["src/a_plan9.go", "src/sub/b_windows.go"] {
     disk.files[path] = copy "package p".bytes
@@ -32,7 +29,7 @@ pub data Report { findings: List<Finding> }
 pub fn audited(all_sources: Bool = false, leave_out: [Text] = []) -> Report {
   scope = scope_of("linux | linux/amd64 | |\nwindows | windows/amd64 | |", drop: 1)
   question = Question { scope, all_sources, left_out: LeftOut.of(leave_out) }
-  Report { findings: audit.audit("src", "src", question) }
+  Report { findings: audit("src", "src", question) }
 }
 
 // Returns each line's name and status, as in "a_plan9.go dead".
