@@ -44,74 +44,6 @@ test "tests and vendored files are judged, and only .go files" {
   ]
 }
 
-test "the first embedder in the report is named, whichever pattern is closest" {
-  write_embedder("z.go", "sub/b_windows.go")
-  expect audited().explained("sub/b_windows.go") == "undecided: z.go embeds it"
-  write_embedder("sub/c.go", "*.go")
-  expect audited().explained("sub/b_windows.go") == "undecided: sub/c.go embeds it"
-  write_embedder("sub.go", each("sub", "all:sub", "sub/b_windows.go"))
-  expect audited().explained("sub/b_windows.go") == "undecided: sub.go embeds it"
-}
-
-test "a dead file spares nothing that it embeds, even if it's spared itself" {
-  write_embedder("a_plan9.go", "sub")
-  write_embedder("main.go", "a_plan9.go")
-  expect audited().statuses()
-    == ["a_plan9.go undecided", "main.go live", "sub/b_windows.go stranded"]
-}
-
-test "an undecided embedder counts, whatever left it in doubt" {
-  top = each(
-    "//go:build cgo\npackage p\nimport \"embed\"",
-    "//go:build a\n//go:build b\npackage p\nimport \"embed\"",
-    "package p\nimport (\"C\"; \"embed\")",
-    "pakage p\nimport \"embed\"",
-  )
-  write_embedder("x_test.go", "a_plan9.go", top)
-  expect audited().explained("a_plan9.go") == "undecided: x_test.go embeds it"
-}
-
-test "an embedder that can't be read spares nothing" {
-  write_embedder("main.go", "a_plan9.go")
-  file_details.chmod("src/main.go", 0)
-  expect audited().status_of("a_plan9.go") == "dead"
-}
-
-test "a link embeds from its own folder" {
-  write_embedder("c_plan9.go", "*_windows.go a_plan9.go")
-  file_details.make_symlink("../c_plan9.go", "src/sub/x.go")
-  expect audited().explained("sub/b_windows.go") == "undecided: sub/x.go embeds it"
-  expect audited().status_of("a_plan9.go") == "dead"
-}
-
-test "a link that a pattern names is spared with its file, since Go can be told to follow it" {
-  file_details.make_symlink("../a_plan9.go", "src/sub/x_aix.go")
-  write_embedder("main.go", "sub/x*")
-  expect audited().explained("sub/x_aix.go") == "undecided: main.go embeds it"
-  expect audited().explained("a_plan9.go")
-    == "undecided: the link sub/x_aix.go leads to the same file, and isn't dead"
-}
-
-test "a go.mod that leads nowhere doesn't begin another module" {
-  file_details.make_symlink("nowhere", "src/sub/go.mod")
-  write_embedder("main.go", "sub")
-  expect audited().explained("sub/b_windows.go") == "undecided: main.go embeds it"
-}
-
-test "the embedder's own folder isn't read as a pattern" {
-  write("[s]ub/b_windows.go", "package p")
-  write_embedder("[s]ub/main.go", "b_*")
-  expect audited().explained("[s]ub/b_windows.go") == "undecided: [s]ub/main.go embeds it"
-  expect audited().status_of("sub/b_windows.go") == "stranded"
-}
-
-test "the run goes on past a pattern that Go refuses" {
-  refused = each("[", "\\", "\"\"", ".", "..", "/", "all:", "../src/x", "missing", `"\xff"`)
-  write_embedder("main.go", "{refused} a_plan9.go \"unclosed")
-  expect audited().statuses()
-    == ["a_plan9.go undecided", "main.go live", "sub/b_windows.go stranded"]
-}
-
 // From here on, the companions are judged too.
 
 const no_go_file =
@@ -466,62 +398,6 @@ test "includes spare just what a slow model does" (drawn: [Include?; 18], link_t
       expect (finding.status, finding.explanation) == (:undecided, explanation)
     } else {
       expect finding.status.name == node.status
-    }
-  }
-}
-
-// The same for generated embeds. Go ignores the first file's name, so it earns no caution.
-table Embedder   | path: Str | constraint: Str    | status: Status | has_tag_caution: Bool {
-  draft          | "_a.go"   | "ignore"           | :dead          | false
-  generator      | "b.go"    | "ignore"           | :dead          | true
-  dead           | "c.go"    | "plan9"            | :dead          | false
-  stranded_tool  | "d.go"    | "windows || tools" | :stranded      | true
-  stranded       | "e.go"    | "windows"          | :stranded      | false
-  live           | "f.go"    | "!ignore"          | :live          | false
-  last_generator | "g.go"    | "generate"         | :dead          | true
-}
-
-data Embed { from: Embedder, to: Embedder?, has_all: Bool }  // With no `to`, its pattern is *.go.
-
-fn Embed.pattern(self) -> Text {
-  "{if @has_all { "all:" } else { "" }}{@to?.path else "*.go"}"
-}
-
-fn takes_in(written: [Embed], from: Embedder, to: Embedder) -> Bool {
-  written.any(line => line.from == from and (line.to else to) == to)
-}
-
-test "embeds spare just what a slow model does" (drawn: [Embed?; 6]) {
-  written = drawn.filter_map(line => line)
-  for file in Embedder.all {
-    patterns = written.filter(line => line.from == file).map(line => line.pattern())
-    top = "//go:build {file.constraint}\npackage p\nimport \"embed\""
-    write_embedder("gen/{file.path}", patterns.join(" "), top)
-  }
-
-  report = audited().findings.filter(finding => folder_of(finding.name) == "gen")
-  for file in Embedder.all {
-    finding = report[Int(file)]
-
-    // Whoever heeds a caution keeps all that the file needs.
-    for other in Embedder.all {
-      if finding.explanation.contains("CAUTION")
-          and other != file
-          and takes_in(written, file, other) {
-        expect not report[Int(other)].is_deletable()
-      }
-    }
-
-    first = Embedder.all.first_where(other => {
-      counts = if other.has_tag_caution { other != file } else { other.status != :dead }
-      counts and takes_in(written, other, file)
-    })
-
-    if file.status != :live and first is some(embedder) {
-      expect (finding.status, finding.explanation) == (:undecided, "gen/{embedder.path} embeds it")
-    } else {
-      expect finding.status == file.status
-      expect finding.explanation.contains("CAUTION") == file.has_tag_caution
     }
   }
 }

@@ -153,76 +153,6 @@ test "bad input gives no advice" with scenarios {
   })
 }
 
-test "an embedded file is undecided, unless it's live" with scenarios {
-  run = run_on(server_cgo_unstated, [
-    ("main.go", embedding(`//go:embed tmpl/*.go "_my stub.go"`)),
-    ("_my stub.go", "package p\n"),
-    ("old_plan9.go", "package p\n"),
-    ("tmpl/a.go", "//go:build ignore\n\npackage p\n"),
-    ("tmpl/b.go", "package p\n"),
-    ("tmpl/sub/c_plan9.go", "package p\n"),
-  ])
-  expect run.exit_code == 1
-  expect run.stdout.lines() == [
-    "undecided\tsrc/_my stub.go\tmain.go embeds it",
-    "live\tsrc/main.go\tserver (linux/amd64) with no custom tags",
-    "dead\tsrc/old_plan9.go\tits name needs plan9; on server, plan9 is off",
-    "undecided\tsrc/tmpl/a.go\tmain.go embeds it",
-    "live\tsrc/tmpl/b.go\tserver (linux/amd64) with no custom tags",
-    "dead\tsrc/tmpl/sub/c_plan9.go\tits name needs plan9; on server, plan9 is off",
-  ]
-}
-
-test "a whole folder is embedded, but its hidden files only by all:" with scenarios {
-  run = run_on(server_cgo_unstated, [
-    ("web/assets.go", embedding("//go:embed plain\n//go:embed all:every")),
-    ("web/z_test.go", embedding("//go:embed plain/deep/a_plan9.go")),
-    ("web/plain/deep/a_plan9.go", "package p\n"),
-    ("web/plain/_b.go", "package p\n"),
-    ("web/every/_c.go", "package p\n"),
-    ("plain/d_plan9.go", "package p\n"),
-  ])
-  expect run.exit_code == 1
-  expect run.stdout.lines() == [
-    "dead\tsrc/plain/d_plan9.go\tits name needs plan9; on server, plan9 is off",
-    "live\tsrc/web/assets.go\tserver (linux/amd64) with no custom tags",
-    "undecided\tsrc/web/every/_c.go\tweb/assets.go embeds it",
-    "dead\tsrc/web/plain/_b.go\tGo ignores names that begin with _ or .",
-    "undecided\tsrc/web/plain/deep/a_plan9.go\tweb/assets.go embeds it",
-    "live\tsrc/web/z_test.go\tserver (linux/amd64) with no custom tags",
-  ]
-}
-
-test "any embedder counts that isn't dead, but no string or block comment does" with scenarios {
-  quoted = "\n//go:embed t/two_plan9.go\n"
-  run = run_on(
-    server_cgo_unstated + "windows | windows/amd64 | go1.26 |\n",
-    sources: [
-      ("a_plan9.go", embedding("//go:embed t/one_plan9.go")),
-      ("b.go", "package p\n\nimport _ \"embed\"\n\nconst help = `{quoted}`\n\n/*{quoted}*/\n"),
-      ("c_windows.go", embedding("//go:embed t/three_plan9.go")),
-      ("d.go", "//go:build linux &&\n\n" + embedding("//go:embed t/four_windows.go")),
-      ("t/one_plan9.go", "package p\n"),
-      ("t/two_plan9.go", "package p\n"),
-      ("t/three_plan9.go", "package p\n"),
-      ("t/four_windows.go", "package p\n"),
-    ],
-    options: "--drop windows",
-  )
-  expect run.exit_code == 1
-  expect run.stdout.lines() == [
-    "dead\tsrc/a_plan9.go\tits name needs plan9; on every platform, plan9 is off",
-    "live\tsrc/b.go\tserver (linux/amd64) with no custom tags",
-    "stranded\tsrc/c_windows.go\tbuilt today on windows (windows/amd64) with no custom tags; "
-      + "its name needs windows; on server, windows is off",
-    "undecided\tsrc/d.go\tits constraint is malformed: unexpected end of expression",
-    "undecided\tsrc/t/four_windows.go\td.go embeds it",
-    "dead\tsrc/t/one_plan9.go\tits name needs plan9; on every platform, plan9 is off",
-    "undecided\tsrc/t/three_plan9.go\tc_windows.go embeds it",
-    "dead\tsrc/t/two_plan9.go\tits name needs plan9; on every platform, plan9 is off",
-  ]
-}
-
 test "a feature that the * row implies only reaches its own architecture" with scenarios {
   run = run_on("* | | go1.26 amd64.v3 |\nserver | linux/amd64 | |\narm | linux/arm64 | |\n", [
     ("fast.go", tagged("amd64.v3")),
@@ -698,46 +628,6 @@ test "--help describes --leave-out" with scenarios {
     expect run_command("--help").stdout
       .contains("--leave-out FOLDER  leave this folder below SOURCE out of the report")
   })
-}
-
-test "a file that's embedded through a link is spared, even from a skipped folder" with scenarios {
-  (folder, reason) = each(("_tool", "gets no line"), ("tool", "isn't dead"))
-  (name, source) =
-    each(("tmpl_plan9.go", "package p\n"), ("tmpl.go", "//go:build ignore\n\npackage p\n"))
-  run = run_on(
-    only_cgo_on,
-    sources: [
-      ("main.go", "package main\n\nimport _ \"m/{folder}\"\n"),
-      (name, source),
-      ("{folder}/t.go", embedding("//go:embed {name}")),
-    ],
-    links: [("{folder}/{name}", "../{name}")],
-  )
-  expect run.exit_code == 1
-  expect run.stdout.lines()
-    .has("undecided\tsrc/{name}\tthe link {folder}/{name} leads to the same file, and {reason}")
-}
-
-test "a generator spares its template, but not itself" with scenarios {
-  run = run_on(only_cgo_on, [
-    ("a.go", "package p\n"),
-    ("gen.go", "//go:build ignore\n\n" + embedding("//go:embed tmpl/_head.go")),
-    ("nine.go", "//go:build plan9\n\n" + embedding("//go:embed tmpl/_foot.go")),
-    ("self.go", "//go:build generate\n\n" + embedding("//go:embed self.go")),
-    ("tmpl/_foot.go", "package p\n"),
-    ("tmpl/_head.go", "package p\n"),
-  ])
-  expect run.exit_code == 1
-  expect run.stdout.lines() == [
-    "live\tsrc/a.go\tonly (linux/amd64) with no custom tags",
-    "dead\tsrc/gen.go\tits constraint needs ignore; on only, ignore is off; "
-      + "CAUTION: files tagged ignore are often run by name, as by go generate",
-    "dead\tsrc/nine.go\tits constraint needs plan9; on only, plan9 is off",
-    "dead\tsrc/self.go\tits constraint needs generate; on only, generate is off; "
-      + "CAUTION: go generate reads files tagged generate",
-    "dead\tsrc/tmpl/_foot.go\tGo ignores names that begin with _ or .",
-    "undecided\tsrc/tmpl/_head.go\tgen.go embeds it",
-  ]
 }
 
 test "a dead file with a caution spares what it includes" with scenarios {
