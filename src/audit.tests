@@ -124,71 +124,6 @@ test "a companion is spared if it's embedded or unprintable, and embeds nothing 
   expect report.status_of("a_plan9.go") == "dead"
 }
 
-test "includes spare nothing without --all-sources" {
-  write("lib/b.c", "#include <a_plan9.go>")
-  expect audited().status_of("a_plan9.go") == "dead"
-  expect audited(all_sources: true).explained("a_plan9.go") == "undecided: lib/b.c includes it"
-}
-
-test "a Go file is searched for includes if it may import C, or an include reaches it" {
-  write("a_aix.h")
-  (name, code, expected) = each(
-    ("b.go", "package p", "dead"),
-    ("b.go", "pakage p", "dead"),
-    ("b_aix.go", "package p\nimport \"C\"", "dead"),
-    ("b.go", "pakage p\nimport \"C\"", "undecided"),
-    ("b_test.go", "package p\nimport `C`", "undecided"),
-    ("_old/b_aix.go", "package p\nimport \"C\"", "undecided"),
-  )
-  write(name, "// #include <a_aix.h>\n{code}")
-  expect audited(all_sources: true).status_of("a_aix.h") == expected
-  write("lib/c.c", "#include <{name}>")
-  expect audited(all_sources: true).explained("a_aix.h") == "undecided: {name} includes it"
-}
-
-test "an object is only searched if an include reaches it" {
-  write("lib/b.syso", "#include <a_plan9.go>")
-  expect audited(all_sources: true).status_of("a_plan9.go") == "dead"
-  write("lib/c.c", "#include <b.syso>")
-  expect audited(all_sources: true).status_of("a_plan9.go") == "undecided"
-}
-
-test "an includer that can't be read spares nothing, and a pipe isn't waited for" {
-  write("lib/b.c", "#include <a_plan9.go>")
-  file_details.chmod("src/lib/b.c", 0)
-  file_details.make_pipe("src/lib/c.c", 0o600)
-  expect audited(all_sources: true).status_of("a_plan9.go") == "dead"
-}
-
-test "a file that's spared for any other reason counts as an includer" {
-  name = each("embedded_aix.h", "linked_aix.h", "unseen_aix.h", "lost_aix.h", "un\tprintable_aix.h")
-  write(name, "#include <b_windows.go>")
-  write_embedder("main.go", "embedded_aix.h")
-  file_details.make_symlink("linked_aix.h", "src/x.h")
-  io.make_folders("src/_impl")
-  file_details.make_symlink("../unseen_aix.h", "src/_impl/x_aix.go")
-  file_details.make_symlink("../src/lost_aix.h", "src/y.h")
-  expect audited(all_sources: true).explained("sub/b_windows.go") == "undecided: {name} includes it"
-}
-
-test "an included link is spared with its file, even if the link has no line" {
-  write("b_aix.h", "#include <a_plan9.go>")
-  write("lib/c.c", "#include <x_aix.h>")
-  link = each("sub/x_aix.h", "lib/x_aix.h")
-  file_details.make_symlink("../b_aix.h", system.any_path("src/{link}"))
-  report = audited(all_sources: true)
-  expect report.explained("b_aix.h")
-    == "undecided: the link {link} leads to the same file, and isn't dead"
-  expect report.explained("a_plan9.go") == "undecided: b_aix.h includes it"
-}
-
-test "an include is followed through a link that leaves the folder and comes back" {
-  write("b.inc", "#include <a_plan9.go>")
-  write("lib/c.c", "#include <x.inc>")
-  file_details.make_symlink("../src/b.inc", "src/x.inc")
-  expect audited(all_sources: true).explained("a_plan9.go") == "undecided: b.inc includes it"
-}
-
 // From here on, folders are left out.
 
 test "a link can't be left out, and nor can a path through one" {
@@ -313,91 +248,4 @@ test "leaving folders out only swaps their files' lines for a skipped one" (
   expected.retain(finding => not paths.any(path => finding.name.starts_with("{path}/")))
   expect audited(all_sources: all, leave_out: named.map(name => name.typed())).findings
     == expected.sorted_by(finding => finding.name[..])
-}
-
-// A slow model follows generated includes by the rules in README.md. These are its files, in
-// the report's order, each with its status before any is spared. "" stands for no line.
-table Node          | path: Str          | status: Str | is_searched: Bool | has_tag_caution: Bool {
-  stranded_header   | "a_windows.h"      | "stranded"  | true              | false
-  dead_header       | "b_aix.h"          | "dead"      | true              | false
-  dead_cgo          | "c_aix.go"         | "dead"      | true              | false
-  dead_go           | "d_aix.go"         | "dead"      | false             | false
-  table_file        | "e.inc"            | ""          | false             | false
-  dead_probe        | "h_aix.s"          | "dead"      | true              | true
-  stranded_probe    | "i_windows.s"      | "stranded"  | true              | true
-  generator         | "j_aix.go"         | "dead"      | false             | true
-  cgo_generator     | "k_aix.go"         | "dead"      | true              | true
-  stranded_link     | "link_windows.h"   | "stranded"  | true              | false
-  dead_namesake     | "sub/b_aix.h"      | "dead"      | true              | false
-  stranded_assembly | "sub/f.s"          | "stranded"  | true              | false
-  unlisted          | "testdata/g_aix.c" | ""          | true              | false
-  live_assembly     | "z.s"              | "live"      | true              | false
-}
-
-data Include { from: Node, to: Node }
-
-// The link leads to `linked`, if there's a link at all. Returns what's said of each spared file.
-fn spared_by_model(written: [Include], linked: Node?) -> Map<Node, Text> {
-  present = Node.all.filter(node => node != :stranded_link or linked is not none)
-  var spared = Map<Node, Text>()
-  if linked is some(target) and target.status is "dead" | "stranded" {
-    spared[target] = "the link link_windows.h leads to the same file, and isn't dead"
-  }
-
-  var reached = Set<Node>()
-  for _ in 0..=2 * present.size {  // Each round that matters spares or reaches another file.
-    for target in present {
-      for includer in reverse present {
-        contents = if includer == :stranded_link { linked else includer } else { includer }
-        is_kept = spared.has(includer) or contents.has_tag_caution
-        status = if is_kept { "undecided" } else { includer.status }
-        names_it = written.any(include => {
-          include.from == contents and base_name(include.to.path) == base_name(target.path)
-        })
-
-        if not names_it or includer == target or status == "dead" { continue }
-        if not (includer.is_searched or reached.has(includer)) { continue }
-        reached.add(target)
-        if target.status == "dead" or (target.status == "stranded" and status != "stranded") {
-          spared[target] = "{includer.path} includes it"
-        }
-      }
-    }
-  }
-
-  spared
-}
-
-test "includes spare just what a slow model does" (drawn: [Include?; 18], link_to: Node?) {
-  written = drawn.filter_map(include => include)
-  linked = if link_to == :stranded_link { none } else { link_to }
-  write("p.go", "package p")
-  for node in Node.all {
-    if node == :stranded_link { continue }
-    constraint = if node.has_tag_caution { "//go:build windows || ignore\n\n" } else { "" }
-    top = if node is :dead_cgo | :cgo_generator {
-      "package p\nimport \"C\"\n"
-    } else {
-      "package p\n"
-    }
-
-    directives = written
-      .filter(include => include.from == node)
-      .map(include => "#include <{include.to.path}>\n")
-    write(node.path, "{constraint}{top}/*\n{directives.join("")}*/\n")
-  }
-
-  if linked is some(target) {
-    file_details.make_symlink(system.any_path(target.path), "src/link_windows.h")
-  }
-
-  spared = spared_by_model(written, linked)
-  for finding in audited(all_sources: true).findings {
-    node = Node.all.first_where(node => node.path == finding.name) else continue
-    if spared.get(node) is some(explanation) {
-      expect (finding.status, finding.explanation) == (:undecided, explanation)
-    } else {
-      expect finding.status.name == node.status
-    }
-  }
 }

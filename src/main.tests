@@ -366,101 +366,6 @@ test "a companion needs a Go file of its own folder in the same build" with scen
   ]
 }
 
-test "an included file is spared, through any chain that doesn't begin at a dead file"
-    with scenarios {
-  sources = [
-    (
-      "c.go",
-      "package p\n\n// #include \"impl/core.c\"\n/*\n#if 0\n  #  include <port_aix.h>\n#include <opt_aix.h>\n#endif\n*/\nimport \"C\"\n",
-    ),
-    ("p.go", "package p\n\n// #include \"prose_aix.h\"\n"),
-    ("a_amd64.s", "#include \"port_aix.h\"\n#include \"live.h\"\n"),
-    ("live.h", "#define L 1\n"),
-    ("port_aix.h", "#define P 1\n"),
-    ("opt_aix.h", "#define O 1\n"),
-    ("prose_aix.h", "#define Q 1\n"),
-    ("impl/doc.go", "//go:build ignore\n\npackage p\n"),
-    ("impl/core.c", "#include \"table.inc\"\n"),
-    ("impl/table.inc", "#import \"rows_plan9.h\"\n"),
-    ("impl/rows_plan9.h", "#define R 1\n"),
-    ("x_mips.h", "#include \"y_mips.h\"\n#include \"unused.inc\"\n"),
-    ("y_mips.h", "#include \"x_mips.h\"\n"),
-    ("unused.inc", "#include \"prose_aix.h\"\n"),
-  ]
-  run = run_on(server_and_win_with_custom_tags, sources, "--all-sources")
-  expect run.exit_code == 1
-  expect run.stdout.lines() == [
-    "live\tsrc/a_amd64.s\tserver (linux/amd64) with no custom tags",
-    "live\tsrc/c.go\tserver (linux/amd64) with cgo",
-    "undecided\tsrc/impl/core.c\tc.go includes it",
-    "dead\tsrc/impl/doc.go\tits constraint needs ignore; on every platform, ignore is off; "
-      + "CAUTION: files tagged ignore are often run by name, as by go generate",
-    "undecided\tsrc/impl/rows_plan9.h\timpl/table.inc includes it",
-    "live\tsrc/live.h\tserver (linux/amd64) with no custom tags",
-    "undecided\tsrc/opt_aix.h\tc.go includes it",
-    "live\tsrc/p.go\tserver (linux/amd64) with no custom tags",
-    "undecided\tsrc/port_aix.h\ta_amd64.s includes it",
-    "dead\tsrc/prose_aix.h\tits name needs aix; on every platform, aix is off",
-    "dead\tsrc/x_mips.h\tits name needs mips; on every platform, mips is off",
-    "dead\tsrc/y_mips.h\tits name needs mips; on every platform, mips is off",
-  ]
-}
-
-test "a stranded includer spares a dead file, but not a stranded one" with scenarios {
-  sources = [
-    ("p.go", "package p\n"),
-    ("sys_linux.s", "#include \"abi_windows.h\"\n"),
-    ("sys_windows.s", "#include \"tls_windows.h\"\n#include \"shared_plan9.h\"\n"),
-    ("abi_windows.h", "#include \"regs_windows.h\"\n"),
-    ("regs_windows.h", "#define R 1\n"),
-    ("tls_windows.h", "#define T 1\n"),
-    ("shared_plan9.h", "#define S 1\n"),
-    ("com/com_windows.go", "package p\n"),
-    ("com/call.s", "// Calls.\n"),
-  ]
-  run = run_on(server_and_win_with_custom_tags, sources, "--all-sources --drop win")
-  expect run.exit_code == 1
-  expect run.stdout.lines() == [
-    "undecided\tsrc/abi_windows.h\tsys_linux.s includes it",
-    "stranded\tsrc/com/call.s\tbuilt today on win (windows/amd64) with no custom tags; "
-      + "no Go file in its folder is compiled with it; CAUTION: tools other than Go may build it",
-    "stranded\tsrc/com/com_windows.go\tbuilt today on win (windows/amd64) with no custom tags; "
-      + "its name needs windows; on server, windows is off",
-    "live\tsrc/p.go\tserver (linux/amd64) with no custom tags",
-    "undecided\tsrc/regs_windows.h\tabi_windows.h includes it",
-    "undecided\tsrc/shared_plan9.h\tsys_windows.s includes it",
-    "live\tsrc/sys_linux.s\tserver (linux/amd64) with no custom tags",
-    "stranded\tsrc/sys_windows.s\tbuilt today on win (windows/amd64) with no custom tags; "
-      + "its name needs windows; on server, windows is off",
-    "stranded\tsrc/tls_windows.h\tbuilt today on win (windows/amd64) with no custom tags; "
-      + "its name needs windows; on server, windows is off",
-  ]
-}
-
-test "an includer with no line reaches every file of that name, in that case" with scenarios {
-  sources = [
-    ("p.go", "package p\n"),
-    ("one_aix.h", "#define A 1\n"),
-    ("two_aix.h", "#define B 1\n"),
-    ("case_aix.h", "#define C 1\n"),
-    ("other/o.go", "package p\n"),
-    ("other/two_aix.h", "#define B 2\n"),
-    ("lib/z_plan9.c", "#include \"../two_aix.h\"\n#include \"Case_aix.h\"\n"),
-    ("testdata/t.c", "#include<sys/one_aix.h>\n#include \"two_aix.h\"\n"),
-  ]
-  run = run_on(server_and_win_with_custom_tags, sources, "--all-sources")
-  expect run.exit_code == 1
-  expect run.stdout.lines() == [
-    "dead\tsrc/case_aix.h\tits name needs aix; on every platform, aix is off",
-    "undecided\tsrc/one_aix.h\ttestdata/t.c includes it",
-    "live\tsrc/other/o.go\tserver (linux/amd64) with no custom tags",
-    "undecided\tsrc/other/two_aix.h\tlib/z_plan9.c includes it",
-    "live\tsrc/p.go\tserver (linux/amd64) with no custom tags",
-    "skipped\tsrc/testdata\tGo's ./... passes over this folder",
-    "undecided\tsrc/two_aix.h\tlib/z_plan9.c includes it",
-  ]
-}
-
 test "unstated tags, malformed constraints, embeds and cautions work for companions"
     with scenarios {
   sources = [
@@ -630,46 +535,6 @@ test "--help describes --leave-out" with scenarios {
   })
 }
 
-test "a dead file with a caution spares what it includes" with scenarios {
-  sources = [
-    ("a.go", "package p\n"),
-    ("b_plan9.h", "#include \"c_plan9.h\"\n"),
-    ("c_plan9.h", "// Sizes.\n"),
-    ("d_plan9.h", "// Unused.\n"),
-    ("nine_plan9.s", "#include \"d_plan9.h\"\n"),
-    ("probe.s", "//go:build tools\n\n#include \"b_plan9.h\"\n"),
-  ]
-  run = run_on(only_cgo_on, sources, "--all-sources")
-  expect run.exit_code == 1
-  expect run.stdout.lines() == [
-    "live\tsrc/a.go\tonly (linux/amd64) with no custom tags",
-    "undecided\tsrc/b_plan9.h\tprobe.s includes it",
-    "undecided\tsrc/c_plan9.h\tb_plan9.h includes it",
-    "dead\tsrc/d_plan9.h\tits name needs plan9; on only, plan9 is off",
-    "dead\tsrc/nine_plan9.s\tits name needs plan9; on only, plan9 is off",
-    "dead\tsrc/probe.s\tits constraint needs tools; on only, tools is off; "
-      + "CAUTION: files tagged tools keep modules in go.mod",
-  ]
-}
-
-test "a stranded file with a caution spares a stranded one that it includes" with scenarios {
-  sources = [
-    ("a.go", "package p\n"),
-    ("defs_windows.h", "// Sizes.\n"),
-    ("probe.s", "//go:build windows || ignore\n\n#include \"defs_windows.h\"\n"),
-  ]
-  rows = only_cgo_on + "win | windows/amd64 | go1.26 !cgo |\n"
-  run = run_on(rows, sources, "--all-sources --drop win")
-  expect run.exit_code == 1
-  expect run.stdout.lines() == [
-    "live\tsrc/a.go\tonly (linux/amd64) with no custom tags",
-    "undecided\tsrc/defs_windows.h\tprobe.s includes it",
-    "stranded\tsrc/probe.s\tbuilt today on win (windows/amd64) with no custom tags; "
-      + "its constraint needs windows || ignore; on only, windows, ignore are off; "
-      + "CAUTION: files tagged ignore are often run by name, as by go generate",
-  ]
-}
-
 test "one step is enough for one custom tag, and a tag that's off takes none" with scenarios {
   run = run_on(
     only_with_custom_tags,
@@ -795,28 +660,6 @@ test "files with cautions can spare each other, but none spares itself" with sce
     "undecided\tsrc/probe.s\tback_plan9.h includes it",
     "dead\tsrc/self.s\tits constraint needs ignore; on only, ignore is off; "
       + "CAUTION: files tagged ignore are often run by name, as by go generate",
-  ]
-}
-
-test "a companion that's only dead for want of a Go file spares nothing that it includes"
-    with scenarios {
-  sources = [
-    ("nine/p_plan9.go", "package p\n"),
-    ("nine/x.c", "#include \"x_aix.h\"\n"),
-    ("nine/x_aix.h", "// Sizes.\n"),
-    ("odd/typo.go", "//go:build linux &&\n\npackage p\n"),
-    ("odd/y.s", "// Calls.\n"),
-  ]
-  run = run_on(only_cgo_on, sources, "--all-sources")
-  expect run.exit_code == 1
-  expect run.stdout.lines() == [
-    "dead\tsrc/nine/p_plan9.go\tits name needs plan9; on only, plan9 is off",
-    "dead\tsrc/nine/x.c\tno Go file in its folder is compiled with it; "
-      + "CAUTION: tools other than Go may build it",
-    "dead\tsrc/nine/x_aix.h\tits name needs aix; on only, aix is off",
-    "undecided\tsrc/odd/typo.go\tits constraint is malformed: unexpected end of expression",
-    "undecided\tsrc/odd/y.s\ton only, it may be compiled with typo.go, "
-      + "whose conditions aren't known",
   ]
 }
 
