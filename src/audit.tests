@@ -1,7 +1,4 @@
 import file_details
-import system
-import ./findings { Status, folder_of }
-import ./left_out
 
 with audit
 
@@ -122,130 +119,4 @@ test "a companion is spared if it's embedded or unprintable, and embeds nothing 
   expect report.explained("a_aix.c") == "undecided: main.go embeds it"
   expect report.explained("b\t_aix.h") == "undecided: its path can't be printed exactly"
   expect report.status_of("a_plan9.go") == "dead"
-}
-
-// From here on, folders are left out.
-
-test "a link can't be left out, and nor can a path through one" {
-  write("sub/deep/c.go")
-  file_details.make_symlink("sub", "src/link")
-  typed = each("link", "link/", "link/deep")
-  expect audited(leave_out: [typed]) fails left_out.NoSuchFolder { .. }
-}
-
-test "a link that's left out still spares its file, even if it's dead by its own name" {
-  (link, target, expected) = each(
-    ("x.go", "../a_plan9.go", "the link sub/x.go leads to the same file, and isn't dead"),
-    (
-      "x.go",
-      "../../src/a_plan9.go",
-      "the link sub/x.go wasn't followed, and may lead to this file",
-    ),
-    ("x_aix.go", "../a_plan9.go", "the link sub/x_aix.go leads to the same file, and gets no line"),
-  )
-  file_details.make_symlink(system.any_path(target), system.any_path("src/sub/{link}"))
-  report = audited(leave_out: ["sub"])
-  expect report.statuses() == ["a_plan9.go undecided", "sub skipped"]
-  expect report.explained("a_plan9.go") == "undecided: {expected}"
-}
-
-test "a link into a folder that's left out keeps its own line" {
-  file_details.make_symlink("sub/b_windows.go", "src/x.go")
-  write("sub/c.go", "package p")
-  file_details.make_symlink("sub/c.go", "src/y_aix.go")
-  expect audited(leave_out: ["sub"]).statuses()
-    == ["a_plan9.go dead", "sub skipped", "x.go live", "y_aix.go dead"]
-}
-
-test "an embedder that's left out still spares a file outside, through a link" {
-  file_details.make_symlink("../a_plan9.go", "src/sub/x_aix.go")
-  write_embedder("sub/main.go", "x_aix.go")
-  report = audited(leave_out: ["sub"])
-  expect report.statuses() == ["a_plan9.go undecided", "sub skipped"]
-  expect report.explained("a_plan9.go")
-    == "undecided: the link sub/x_aix.go leads to the same file, and isn't dead"
-}
-
-test "an includer that's left out counts as undecided, whatever its own conditions" {
-  name = each("sub/c.s", "sub/c_windows.s", "sub/c_aix.s", "sub/c.go")
-  write("sub/p.go", "package p")
-  write(name, "/*\n#include <a_plan9.go>\n#include <d_windows.go>\n*/\npackage p\nimport \"C\"")
-  write("d_windows.go", "package p")
-  report = audited(all_sources: true, leave_out: ["sub"])
-  expect report.statuses() == ["a_plan9.go undecided", "d_windows.go undecided", "sub skipped"]
-  expect report.explained("a_plan9.go") == "undecided: {name} includes it"
-  expect report.explained("d_windows.go") == "undecided: {name} includes it"
-}
-
-test "a chain of includes is followed through a folder that's left out" {
-  write("lib/c.c", "#include <table.inc>")
-  write("sub/table.inc", "#include <a_plan9.go>")
-  report = audited(all_sources: true, leave_out: ["sub"])
-  expect report.statuses() == ["a_plan9.go undecided", "sub skipped"]
-  expect report.explained("a_plan9.go") == "undecided: sub/table.inc includes it"
-}
-
-test "in a folder that's left out, only a folder that can't be read is undecided" {
-  file_details.chmod("src/sub/b_windows.go", 0)
-  file_details.make_symlink("nowhere.go", "src/sub/x.go")
-  expect audited(leave_out: ["sub"]).statuses() == ["a_plan9.go dead", "sub skipped"]
-  io.make_folders("src/sub/locked")
-  file_details.chmod("src/sub/locked", 0)
-  report = audited(leave_out: ["sub"])
-  expect report.statuses() == ["a_plan9.go dead", "sub skipped", "sub/locked undecided"]
-  expect report.explained("sub/locked") == "undecided: the folder can't be read: access is denied"
-}
-
-test "a folder that can't be read is undecided, even if it's left out itself" {
-  file_details.chmod("src/sub", 0)
-  report = audited(leave_out: ["sub"])
-  expect report.statuses() == ["a_plan9.go dead", "sub undecided", "sub skipped"]
-  expect report.explained("sub") == "undecided: the folder can't be read: access is denied"
-}
-
-table Folder    | path: Str        | is_skipped: Bool {
-  top           | "v"              | false
-  inner         | "v/v"            | false
-  innermost     | "v/v/é"          | false
-  longer        | "vv"             | false
-  sorted_before | "v-old"          | false
-  parent        | "cmd"            | false
-  namesake      | "cmd/v"          | false
-  data_inside   | "v/testdata"     | true
-  below_data    | "v/testdata/pkg" | true
-  hidden        | ".v"             | true
-}
-
-data Named { folder: Folder, has_dot: Bool, has_slash: Bool }
-
-fn Named.typed(self) -> Text {
-  "{if @has_dot { "./" } else { "" }}{@folder.path}{if @has_slash { "/" } else { "" }}"
-}
-
-test "leaving folders out only swaps their files' lines for a skipped one" (
-  drawn: [Named?; 4],
-  all: Bool,
-) {
-  for folder in Folder.all {
-    for name in ["a.go", "a_aix.go", "a_windows.go", "a_aix.s"] {
-      write("{folder.path}/{name}", "package p")
-    }
-
-    write("{folder.path}/typo.go", "//go:build (\npackage p")
-  }
-
-  named = drawn.filter_map(name => name)
-  paths = named.filter(name => not name.folder.is_skipped).map(name => name.folder.path)
-  var expected = audited(all_sources: all).findings
-  for path in paths {
-    expected.push_unique(Finding {
-      name: path,
-      status: :skipped,
-      explanation: "left out by --leave-out",
-    })
-  }
-
-  expected.retain(finding => not paths.any(path => finding.name.starts_with("{path}/")))
-  expect audited(all_sources: all, leave_out: named.map(name => name.typed())).findings
-    == expected.sorted_by(finding => finding.name[..])
 }

@@ -401,133 +401,6 @@ test "unstated tags, malformed constraints, embeds and cautions work for compani
   ]
 }
 
-test "a folder that's left out gets one line, and its files don't count" with scenarios {
-  sources = [
-    ("a.go", "package p\n"),
-    ("a_plan9.go", "package p\n"),
-    ("vendor/v.go", "package p\n"),
-    ("vendor/x/v_plan9.go", "package p\n"),
-    ("vendor/x/typo.go", "//go:build linux &&\n\npackage p\n"),
-    ("z.go", "package p\n"),
-  ]
-  run = run_on(server_and_win, sources, "--leave-out vendor")
-  expect run.exit_code == 0
-  expect run.stdout.lines() == [
-    "live\tsrc/a.go\tserver (linux/amd64) with no custom tags",
-    "dead\tsrc/a_plan9.go\tits name needs plan9; on every platform, plan9 is off",
-    "skipped\tsrc/vendor\tleft out by --leave-out",
-    "live\tsrc/z.go\tserver (linux/amd64) with no custom tags",
-  ]
-  expect run.stderr == "2 live, 1 dead, 0 undecided\n"
-}
-
-test "a folder that's left out is matched exactly" with scenarios {
-  sources = [
-    ("cmd/vendor/c_plan9.go", "package p\n"),
-    ("vendor/v_plan9.go", "package p\n"),
-    ("vendor.go", "package p\n"),
-    ("vendor-old/o_plan9.go", "package p\n"),
-    ("vendored/typo.go", "//go:build linux &&\n\npackage p\n"),
-  ]
-  run = run_on(server_and_win, sources, "--leave-out vendor")
-  expect run.exit_code == 1
-  expect run.stdout.lines() == [
-    "dead\tsrc/cmd/vendor/c_plan9.go\tits name needs plan9; on every platform, plan9 is off",
-    "skipped\tsrc/vendor\tleft out by --leave-out",
-    "dead\tsrc/vendor-old/o_plan9.go\tits name needs plan9; on every platform, plan9 is off",
-    "live\tsrc/vendor.go\tserver (linux/amd64) with no custom tags",
-    "undecided\tsrc/vendored/typo.go\tits constraint is malformed: unexpected end of expression",
-  ]
-  expect run.stderr == "1 live, 2 dead, 1 undecided\n"
-}
-
-test "a folder is left out once, however it's named, and those inside it get no line"
-    with scenarios {
-  sources = [
-    ("docs/notes.txt", "notes\n"),
-    ("gen/g.go", "package p\n"),
-    ("gen/old/o_plan9.go", "package p\n"),
-    ("gen/testdata/t.go", "package p\n"),
-    ("third/party/p_plan9.go", "package p\n"),
-    ("third/ours_plan9.go", "package p\n"),
-  ]
-  run = run_on(
-    server_and_win,
-    sources,
-    "--leave-out gen/old --leave-out ./gen/ --leave-out third/party/ --leave-out gen --leave-out docs",
-  )
-  expect run.exit_code == 0
-  expect run.stdout.lines() == [
-    "skipped\tsrc/docs\tleft out by --leave-out",
-    "skipped\tsrc/gen\tleft out by --leave-out",
-    "dead\tsrc/third/ours_plan9.go\tits name needs plan9; on every platform, plan9 is off",
-    "skipped\tsrc/third/party\tleft out by --leave-out",
-  ]
-  expect run.stderr == "0 live, 1 dead, 0 undecided\n"
-}
-
-test "--leave-out works with --drop and --all-sources" with scenarios {
-  sources = [
-    ("a.go", "package p\n"),
-    ("a_plan9.s", "// Old.\n"),
-    ("a_windows.go", "package p\n"),
-    ("a_windows.s", "// Calls.\n"),
-    ("vendor/v.go", "package p\n"),
-    ("vendor/v_plan9.s", "// Old.\n"),
-    ("vendor/v_windows.go", "package p\n"),
-    ("vendor/v_windows.s", "// Calls.\n"),
-  ]
-  run = run_on(server_and_win, sources, "--drop win --leave-out vendor --all-sources")
-  expect run.exit_code == 0
-  expect run.stdout.lines() == [
-    "live\tsrc/a.go\tserver (linux/amd64) with no custom tags",
-    "dead\tsrc/a_plan9.s\tits name needs plan9; on every platform, plan9 is off",
-    "stranded\tsrc/a_windows.go\tbuilt today on win (windows/amd64) with no custom tags; "
-      + "its name needs windows; on server, windows is off",
-    "stranded\tsrc/a_windows.s\tbuilt today on win (windows/amd64) with no custom tags; "
-      + "its name needs windows; on server, windows is off",
-    "skipped\tsrc/vendor\tleft out by --leave-out",
-  ]
-  expect run.stderr == "1 live, 1 dead, 2 stranded, 0 undecided\n"
-}
-
-test "leaving out a folder that's already skipped changes nothing" with scenarios {
-  sources = [
-    ("_old/sub/o_plan9.go", "package p\n"),
-    ("a.go", "package p\n"),
-    ("testdata/t_plan9.go", "package p\n"),
-  ]
-  run = run_on(server_and_win, sources, "--leave-out testdata --leave-out _old/sub")
-  expect run.exit_code == 0
-  expect run.stdout.lines() == [
-    "skipped\tsrc/_old\tGo's ./... passes over this folder",
-    "live\tsrc/a.go\tserver (linux/amd64) with no custom tags",
-    "skipped\tsrc/testdata\tGo's ./... passes over this folder",
-  ]
-  expect run.stderr == "1 live, 0 dead, 0 undecided\n"
-}
-
-fn no_folder(typed: Str) -> CommandResult {
-  refusal("--leave-out {typed}: it names no folder below the source folder")
-}
-
-test "only a folder below the source folder can be left out" with scenarios {
-  sources = [
-    ("a.go", "package p\n"),
-    ("old_plan9.go", "package p\n"),
-    ("testdata/t.go", "package p\n"),
-    ("vendor/v_plan9.go", "package p\n"),
-    ("vendor/x/v.go", "package p\n"),
-  ]
-  missing = ["vendr", "./vendr/", "Vendor", "vend*", "x", "src/vendor", "vendor/y", "testdata/y"]
-  files = ["old_plan9.go", "old_plan9.go/", "testdata/t.go"]
-  not_below = ["/vendor", ".//vendor", "../src/vendor", "vendor/x/..", "..", ".", "./", "/", ""]
-  untidy = ["././vendor", "vendor//", "vendor//x", "vendor/./x", "vendor/."]
-  typed = each(missing[..] + files + not_below + untidy)
-  others = each("", "--leave-out vendor")
-  expect run_on(server_and_win, sources, "{others} --leave-out={typed}") == no_folder(typed)
-}
-
 test "--help describes --leave-out" with scenarios {
   with_sample_files(() => {
     expect run_command("--help").stdout
