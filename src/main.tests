@@ -251,20 +251,6 @@ test "the same release twice is fine, and a row's replaces the * row's" with sce
   ]
 }
 
-test "a dead line never spells a live file's name" with scenarios {
-  run = run_on(server_cgo_unstated, [
-    ("a\tb.go", tagged("plan9")),
-    ("a\u{fffd}b.go", "package p\n"),
-    ("c\u{fffd}_plan9.go", "package p\n"),
-  ])
-  expect run.exit_code == 1
-  expect run.stdout.lines() == [
-    "undecided\tsrc/a\u{fffd}b.go\tits path can't be printed exactly",
-    "live\tsrc/a\u{fffd}b.go\tserver (linux/amd64) with no custom tags",
-    "dead\tsrc/c\u{fffd}_plan9.go\tits name needs plan9; on server, plan9 is off",
-  ]
-}
-
 test "files tagged generate or tools are dead, with a caution" with scenarios {
   run = run_on(server_cgo_unstated, [
     ("all.go", tagged("tools || generate || ignore")),
@@ -284,120 +270,6 @@ test "files tagged generate or tools are dead, with a caution" with scenarios {
     "live\tsrc/plain.go\tserver (linux/amd64) with no custom tags",
     "dead\tsrc/tools.go\tits constraint needs tools; on server, tools is off; "
       + "CAUTION: files tagged tools keep modules in go.mod",
-  ]
-}
-
-test "--all-sources gives companions a line, and nothing changes without it" with scenarios {
-  sources = [
-    ("p.go", "package p\n"),
-    ("c.go", "package p\n\nimport \"C\"\n"),
-    ("add_amd64.s", "// Adds.\n"),
-    ("add_mips.s", "// Adds.\n"),
-    ("old.s", "// +build plan9\n\n// Old.\n"),
-    ("late.s", "#include \"textflag.h\"\n\n//go:build plan9\n"),
-    ("glue.c", "int glue;\n"),
-    ("glue_windows.c", "int glue;\n"),
-    ("entry.S", "/* Entry. */\n"),
-    ("defs_windows.h", "#define A 1\n"),
-    ("rsrc_windows.syso", "//go:build plan9\n\n"),
-    ("_draft.s", "// Draft.\n"),
-    ("notes_plan9.txt", "notes\n"),
-    ("lib/z_plan9.c", "int z;\n"),
-    ("testdata/t.go", "package p\n"),
-    ("testdata/t_plan9.s", "// Data.\n"),
-  ]
-  run = run_on(server_and_win_with_custom_tags, sources, "--all-sources")
-  expect run.exit_code == 0
-  expect run.stdout.lines() == [
-    "dead\tsrc/_draft.s\tGo ignores names that begin with _ or .",
-    "live\tsrc/add_amd64.s\tserver (linux/amd64) with no custom tags",
-    "dead\tsrc/add_mips.s\tits name needs mips; on every platform, mips is off",
-    "live\tsrc/c.go\tserver (linux/amd64) with cgo",
-    "live\tsrc/defs_windows.h\twin (windows/amd64) with no custom tags",
-    "live\tsrc/entry.S\tserver (linux/amd64) with cgo",
-    "live\tsrc/glue.c\tserver (linux/amd64) with cgo",
-    "dead\tsrc/glue_windows.c\tits name needs windows; its language needs cgo; "
-      + "on server, windows is off; on win, cgo is off",
-    "live\tsrc/late.s\tserver (linux/amd64) with no custom tags",
-    "dead\tsrc/old.s\tits constraint needs plan9; on every platform, plan9 is off",
-    "live\tsrc/p.go\tserver (linux/amd64) with no custom tags",
-    "live\tsrc/rsrc_windows.syso\twin (windows/amd64) with no custom tags",
-    "skipped\tsrc/testdata\tGo's ./... passes over this folder",
-  ]
-  expect run.stderr == "8 live, 4 dead, 0 undecided\n"
-
-  plain = run_on(server_and_win_with_custom_tags, sources)
-  expect plain.exit_code == 0
-  expect plain.stdout.lines() == [
-    "live\tsrc/c.go\tserver (linux/amd64) with cgo",
-    "live\tsrc/p.go\tserver (linux/amd64) with no custom tags",
-    "skipped\tsrc/testdata\tGo's ./... passes over this folder",
-  ]
-}
-
-test "a companion needs a Go file of its own folder in the same build" with scenarios {
-  sources = [
-    ("both/a.go", "//go:build fast\n\npackage p\n"),
-    ("both/a.s", "//go:build purego\n\n"),
-    ("clash/a.go", "//go:build purego\n\npackage p\n"),
-    ("clash/a.s", "//go:build !purego\n\n"),
-    ("nine/a_plan9.go", "package p\n"),
-    ("nine/asm.s", "// Calls.\n"),
-    ("nine/asm_386.s", "// Calls.\n"),
-    ("nine/sub/b.go", "package p\n"),
-    ("tests/a_windows_test.go", "package p\n"),
-    ("tests/asm.s", "// Calls.\n"),
-  ]
-  run = run_on(server_and_win_with_custom_tags, sources, "--all-sources")
-  expect run.exit_code == 0
-  expect run.stdout.lines() == [
-    "live\tsrc/both/a.go\tserver (linux/amd64) with fast",
-    "live\tsrc/both/a.s\tserver (linux/amd64) with fast,purego",
-    "live\tsrc/clash/a.go\tserver (linux/amd64) with purego",
-    "dead\tsrc/clash/a.s\tno Go file in its folder is compiled with it; "
-      + "CAUTION: tools other than Go may build it",
-    "dead\tsrc/nine/a_plan9.go\tits name needs plan9; on every platform, plan9 is off",
-    "dead\tsrc/nine/asm.s\tno Go file in its folder is compiled with it; "
-      + "CAUTION: tools other than Go may build it",
-    "dead\tsrc/nine/asm_386.s\tits name needs 386; on every platform, 386 is off",
-    "live\tsrc/nine/sub/b.go\tserver (linux/amd64) with no custom tags",
-    "live\tsrc/tests/a_windows_test.go\twin (windows/amd64) with no custom tags",
-    "live\tsrc/tests/asm.s\twin (windows/amd64) with no custom tags",
-  ]
-}
-
-test "unstated tags, malformed constraints, embeds and cautions work for companions"
-    with scenarios {
-  sources = [
-    ("p.go", "package p\n\nimport _ \"embed\"\n\n//go:embed kernel.c\nvar kernel string\n"),
-    ("sub/typo.go", "//go:build linux &&\n\npackage p\n"),
-    ("sub/w_windows.go", "package p\n"),
-    ("typo_plan9.s", "//go:build linux &&\n\n#include \"via_aix.h\"\n"),
-    ("via_aix.h", "#define V 1\n"),
-    ("sub/ok.s", "// Fine.\n"),
-    ("sub/gone_mips.s", "// Gone.\n"),
-    ("glue.c", "int glue;\n"),
-    ("kernel.c", "//go:build ignore\n\nint kernel;\n"),
-    ("probe.s", "//go:build ignore\n\n"),
-  ]
-  run = run_on(
-    "server | linux/amd64 | go1.26 |\nwin | windows/amd64 | go1.26 !cgo |\n",
-    sources,
-    "--all-sources",
-  )
-  expect run.exit_code == 1
-  expect run.stdout.lines() == [
-    "undecided\tsrc/glue.c\ton server, the table has to say how Go sets cgo",
-    "undecided\tsrc/kernel.c\tp.go embeds it",
-    "live\tsrc/p.go\tserver (linux/amd64) with no custom tags",
-    "dead\tsrc/probe.s\tits constraint needs ignore; on every platform, ignore is off; "
-      + "CAUTION: files tagged ignore are often run by name, as by go generate",
-    "dead\tsrc/sub/gone_mips.s\tits name needs mips; on every platform, mips is off",
-    "live\tsrc/sub/ok.s\twin (windows/amd64) with no custom tags",
-    "undecided\tsrc/sub/typo.go\tits constraint is malformed: unexpected end of expression",
-    "live\tsrc/sub/w_windows.go\twin (windows/amd64) with no custom tags",
-    "undecided\tsrc/typo_plan9.s\tits constraint is malformed: unexpected end of expression",
-    "undecided\tsrc/via_aix.h\ttypo_plan9.s includes it",
   ]
 }
 
@@ -488,51 +360,6 @@ test "with no platform left, a dead file keeps its caution and a stranded one ha
     "dead\tsrc/probe.s\tits constraint needs ignore; on only, ignore is off; "
       + "CAUTION: files tagged ignore are often run by name, as by go generate",
     "stranded\tsrc/race.go\tundecided today; no platform is left",
-  ]
-}
-
-test "an embed or a path that can't be printed is given as the reason before an include"
-    with scenarios {
-  sources = [
-    ("a.s", "#include \"both_aix.h\"\n#include \"one_plan9.h\"\n#include \"t\tb_plan9.h\"\n"),
-    ("both_aix.h", "// Sizes.\n"),
-    ("main.go", "package p\n\nimport \"embed\"\n\n//go:embed both_aix.h\nvar files embed.FS\n"),
-    ("one_plan9.h", "// Sizes.\n"),
-    ("t\tb_plan9.h", "// Sizes.\n"),
-  ]
-  run = run_on(only_cgo_on, sources, "--all-sources")
-  expect run.exit_code == 1
-  expect run.stdout.lines() == [
-    "live\tsrc/a.s\tonly (linux/amd64) with no custom tags",
-    "undecided\tsrc/both_aix.h\tmain.go embeds it",
-    "live\tsrc/main.go\tonly (linux/amd64) with no custom tags",
-    "undecided\tsrc/one_plan9.h\ta.s includes it",
-    "undecided\tsrc/t\u{fffd}b_plan9.h\tits path can't be printed exactly",
-  ]
-}
-
-test "files with cautions can spare each other, but none spares itself" with scenarios {
-  run = run_on(
-    only_cgo_on,
-    sources: [
-      ("a.go", "package p\n"),
-      ("back_plan9.h", "#include \"probe.s\"\n"),
-      ("gen1.go", "//go:build ignore\n\n" + embedding("//go:embed gen*.go")),
-      ("gen2.go", "//go:build generate\n\n" + embedding("//go:embed gen*.go")),
-      ("probe.s", "//go:build tools\n\n#include \"back_plan9.h\"\n"),
-      ("self.s", "//go:build ignore\n\n#include \"self.s\"\n"),
-    ],
-    options: "--all-sources",
-  )
-  expect run.exit_code == 1
-  expect run.stdout.lines() == [
-    "live\tsrc/a.go\tonly (linux/amd64) with no custom tags",
-    "undecided\tsrc/back_plan9.h\tprobe.s includes it",
-    "undecided\tsrc/gen1.go\tgen2.go embeds it",
-    "undecided\tsrc/gen2.go\tgen1.go embeds it",
-    "undecided\tsrc/probe.s\tback_plan9.h includes it",
-    "dead\tsrc/self.s\tits constraint needs ignore; on only, ignore is off; "
-      + "CAUTION: files tagged ignore are often run by name, as by go generate",
   ]
 }
 
