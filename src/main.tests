@@ -1,4 +1,5 @@
-// These tests run the real main, and the real Go parser, on a simulated machine.
+// These tests run the real main, and the real Go parser, on a simulated machine. Those of links,
+// embeds, includes, companions and --leave-out are in files of their own, and use the helpers here.
 import file_details
 import server/scenarios { CommandResult, main_host, run_command, write_file }
 import ./reference/go_build { GoBuild }
@@ -74,6 +75,8 @@ fn line_about(path: Str, arguments: Str = "src table") -> Text {
   run_command(arguments).stdout.lines().first_where(line => line.contains("\t{path}\t")) else "none"
 }
 
+// The report.
+
 test "each Go file gets a line" with scenarios {
   with_sample_files(() => {
     stdout = "live\tsrc/a.go\tlinux (linux/amd64) with no custom tags\n"
@@ -98,19 +101,19 @@ test "a drop shows what would be stranded" with scenarios {
   })
 }
 
+test "a file's name can't forge a line" with scenarios {
+  with_sample_files(() => {
+    write_file("src/x\ndead\ta.go", "package p")
+    expect run_command("src table").stdout.lines().count(line => line.starts_with("dead")) == 1
+  })
+}
+
 test "a malformed constraint is undecided, even if the name rules the file out" with scenarios {
   with_sample_files(() => {
     write_file("src/a_plan9.go", "//go:build (a\npackage p")
     expect line_about("src/a_plan9.go")
       == "undecided\tsrc/a_plan9.go\tits constraint is malformed: missing close paren"
     expect run_command("src table").exit_code == 1
-  })
-}
-
-test "a search that runs too long is undecided" with scenarios {
-  with_sample_files(() => {
-    expect line_about("src/sub_plan9.d/fast.go", "src table --max-steps 0")
-      == "undecided\tsrc/sub_plan9.d/fast.go\ton linux, the search ran out of steps"
   })
 }
 
@@ -122,9 +125,110 @@ test "a file that isn't Go is undecided, even if the name rules it out" with sce
   })
 }
 
+test "a file is undecided if its conditions are refused, and dead if they can't be met"
+    with scenarios {
+  run = run_on(only_with_custom_tags, [
+    ("c_test.go", "package p\n\nimport \"C\"\n"),
+    ("deep.go", tagged("a" + " || a".repeat(199))),
+    ("deeper.go", tagged("a" + " || a".repeat(200))),
+    ("doc.go", "package documentation\n"),
+    ("never.go", tagged("a && !a")),
+    ("two_plan9.go", "//go:build a\n//go:build b\n\npackage p\n"),
+  ])
+  expect run.exit_code == 1
+  expect run.stdout.lines() == [
+    "undecided\tsrc/c_test.go\tit doesn't begin as valid Go: a test can't use cgo",
+    "live\tsrc/deep.go\tonly (linux/amd64) with a",
+    "undecided\tsrc/deeper.go\tits constraint is more than 200 levels deep",
+    "dead\tsrc/doc.go\tGo ignores package documentation",
+    "dead\tsrc/never.go\tits constraint needs a && !a; "
+      + "on only, no choice of tags satisfies a && !a",
+    "undecided\tsrc/two_plan9.go\tits constraint is malformed: "
+      + "there's more than one //go:build line",
+  ]
+}
+
+test "a search that runs too long is undecided" with scenarios {
+  with_sample_files(() => {
+    expect line_about("src/sub_plan9.d/fast.go", "src table --max-steps 0")
+      == "undecided\tsrc/sub_plan9.d/fast.go\ton linux, the search ran out of steps"
+  })
+}
+
+test "one step is enough for one custom tag, and a tag that's off takes none" with scenarios {
+  run = run_on(
+    only_with_custom_tags,
+    sources: [
+      ("both.go", tagged("a && b")),
+      ("never.go", tagged("a && !a")),
+      ("nine.go", tagged("plan9 && a")),
+      ("one.go", tagged("a")),
+    ],
+    options: "--max-steps 1",
+  )
+  expect run.exit_code == 1
+  expect run.stdout.lines() == [
+    "undecided\tsrc/both.go\ton only, the search ran out of steps",
+    "undecided\tsrc/never.go\ton only, the search ran out of steps",
+    "dead\tsrc/nine.go\tits constraint needs plan9 && a; on only, plan9 is off",
+    "live\tsrc/one.go\tonly (linux/amd64) with a",
+  ]
+}
+
+test "files tagged generate or tools are dead, with a caution" with scenarios {
+  run = run_on(server_cgo_unstated, [
+    ("all.go", tagged("tools || generate || ignore")),
+    ("gen.go", tagged("generate")),
+    ("plain.go", tagged("!tools")),
+    ("tools.go", "// +build tools\n\npackage p\n"),
+  ])
+  expect run.exit_code == 0
+  expect run.stdout.lines() == [
+    "dead\tsrc/all.go\tits constraint needs tools || generate || ignore; "
+      + "on server, tools, generate, ignore are off; "
+      + "CAUTION: files tagged ignore are often run by name, as by go generate; "
+      + "CAUTION: go generate reads files tagged generate; "
+      + "CAUTION: files tagged tools keep modules in go.mod",
+    "dead\tsrc/gen.go\tits constraint needs generate; on server, generate is off; "
+      + "CAUTION: go generate reads files tagged generate",
+    "live\tsrc/plain.go\tserver (linux/amd64) with no custom tags",
+    "dead\tsrc/tools.go\tits constraint needs tools; on server, tools is off; "
+      + "CAUTION: files tagged tools keep modules in go.mod",
+  ]
+}
+
+test "with no platform left, a dead file keeps its caution and a stranded one has none"
+    with scenarios {
+  sources = [
+    ("a.go", "//go:build linux || ignore\n\npackage p\n"),
+    ("defs.h", "// Sizes.\n"),
+    ("probe.s", "//go:build ignore\n\n#include \"defs.h\"\n"),
+    ("race.go", "//go:build race\n\npackage p\n"),
+  ]
+  run = run_on(only_cgo_on, sources, "--all-sources --drop only")
+  expect run.exit_code == 1
+  expect run.stdout.lines() == [
+    "stranded\tsrc/a.go\tbuilt today on only (linux/amd64) with no custom tags; "
+      + "no platform is left",
+    "undecided\tsrc/defs.h\tprobe.s includes it",
+    "dead\tsrc/probe.s\tits constraint needs ignore; on only, ignore is off; "
+      + "CAUTION: files tagged ignore are often run by name, as by go generate",
+    "stranded\tsrc/race.go\tundecided today; no platform is left",
+  ]
+}
+
+// The command line, and input that's refused.
+
 test "the search makes 10,000 guesses unless it's told otherwise" with scenarios {
   with_sample_files(() => {
     expect run_command("--help").stdout.contains("(10000 by default)")
+  })
+}
+
+test "--help describes --leave-out" with scenarios {
+  with_sample_files(() => {
+    expect run_command("--help").stdout
+      .contains("--leave-out FOLDER  leave this folder below SOURCE out of the report")
   })
 }
 
@@ -132,13 +236,6 @@ test "a source folder that can't be listed gives no advice" with scenarios {
   with_sample_files(() => {
     main_host().edit_disk(disk => disk.denied = ["src/a_plan9.go"])
     expect run_command("src table") == refusal("src: access is denied")
-  })
-}
-
-test "a file's name can't forge a line" with scenarios {
-  with_sample_files(() => {
-    write_file("src/x\ndead\ta.go", "package p")
-    expect run_command("src table").stdout.lines().count(line => line.starts_with("dead")) == 1
   })
 }
 
@@ -151,6 +248,33 @@ test "bad input gives no advice" with scenarios {
     expect run_command("src table --drop mac") == refusal("there's no platform named mac to drop")
     expect run_command("src table --max-steps=-1").exit_code == 2
   })
+}
+
+test "a platform that isn't in the table can't be dropped" with scenarios {
+  expect run_on(only_cgo_on, [("a.go", "package p\n")], "--drop mac")
+    == refusal("there's no platform named mac to drop")
+}
+
+// The tags that the table gives each platform.
+
+test "a row's family, release and compiler set tags that it doesn't list" with scenarios {
+  rows = """
+    phone  | android/arm64 | go1.26 !boringcrypto |
+    legacy | linux/amd64   | go1.18 gccgo         | boringcrypto
+    """
+  run = run_on(rows, [
+    ("a_linux.go", "package p\n"),
+    ("boring.go", tagged("boringcrypto")),
+    ("gcc.go", tagged("!gc")),
+    ("other.go", tagged("!unix")),
+  ])
+  expect run.exit_code == 1
+  expect run.stdout.lines() == [
+    "live\tsrc/a_linux.go\tphone (android/arm64) with no custom tags",
+    "live\tsrc/boring.go\tlegacy (linux/amd64) with goexperiment.boringcrypto",
+    "live\tsrc/gcc.go\tlegacy (linux/amd64) with no custom tags",
+    "undecided\tsrc/other.go\ton legacy, the table has to say how Go sets unix",
+  ]
 }
 
 test "a feature that the * row implies only reaches its own architecture" with scenarios {
@@ -249,123 +373,6 @@ test "the same release twice is fine, and a row's replaces the * row's" with sce
     "live\tsrc/new.go\tnew (linux/amd64) with no custom tags",
     "live\tsrc/old.go\told (linux/amd64) with no custom tags",
   ]
-}
-
-test "files tagged generate or tools are dead, with a caution" with scenarios {
-  run = run_on(server_cgo_unstated, [
-    ("all.go", tagged("tools || generate || ignore")),
-    ("gen.go", tagged("generate")),
-    ("plain.go", tagged("!tools")),
-    ("tools.go", "// +build tools\n\npackage p\n"),
-  ])
-  expect run.exit_code == 0
-  expect run.stdout.lines() == [
-    "dead\tsrc/all.go\tits constraint needs tools || generate || ignore; "
-      + "on server, tools, generate, ignore are off; "
-      + "CAUTION: files tagged ignore are often run by name, as by go generate; "
-      + "CAUTION: go generate reads files tagged generate; "
-      + "CAUTION: files tagged tools keep modules in go.mod",
-    "dead\tsrc/gen.go\tits constraint needs generate; on server, generate is off; "
-      + "CAUTION: go generate reads files tagged generate",
-    "live\tsrc/plain.go\tserver (linux/amd64) with no custom tags",
-    "dead\tsrc/tools.go\tits constraint needs tools; on server, tools is off; "
-      + "CAUTION: files tagged tools keep modules in go.mod",
-  ]
-}
-
-test "--help describes --leave-out" with scenarios {
-  with_sample_files(() => {
-    expect run_command("--help").stdout
-      .contains("--leave-out FOLDER  leave this folder below SOURCE out of the report")
-  })
-}
-
-test "one step is enough for one custom tag, and a tag that's off takes none" with scenarios {
-  run = run_on(
-    only_with_custom_tags,
-    sources: [
-      ("both.go", tagged("a && b")),
-      ("never.go", tagged("a && !a")),
-      ("nine.go", tagged("plan9 && a")),
-      ("one.go", tagged("a")),
-    ],
-    options: "--max-steps 1",
-  )
-  expect run.exit_code == 1
-  expect run.stdout.lines() == [
-    "undecided\tsrc/both.go\ton only, the search ran out of steps",
-    "undecided\tsrc/never.go\ton only, the search ran out of steps",
-    "dead\tsrc/nine.go\tits constraint needs plan9 && a; on only, plan9 is off",
-    "live\tsrc/one.go\tonly (linux/amd64) with a",
-  ]
-}
-
-test "a file is undecided if its conditions are refused, and dead if they can't be met"
-    with scenarios {
-  run = run_on(only_with_custom_tags, [
-    ("c_test.go", "package p\n\nimport \"C\"\n"),
-    ("deep.go", tagged("a" + " || a".repeat(199))),
-    ("deeper.go", tagged("a" + " || a".repeat(200))),
-    ("doc.go", "package documentation\n"),
-    ("never.go", tagged("a && !a")),
-    ("two_plan9.go", "//go:build a\n//go:build b\n\npackage p\n"),
-  ])
-  expect run.exit_code == 1
-  expect run.stdout.lines() == [
-    "undecided\tsrc/c_test.go\tit doesn't begin as valid Go: a test can't use cgo",
-    "live\tsrc/deep.go\tonly (linux/amd64) with a",
-    "undecided\tsrc/deeper.go\tits constraint is more than 200 levels deep",
-    "dead\tsrc/doc.go\tGo ignores package documentation",
-    "dead\tsrc/never.go\tits constraint needs a && !a; "
-      + "on only, no choice of tags satisfies a && !a",
-    "undecided\tsrc/two_plan9.go\tits constraint is malformed: "
-      + "there's more than one //go:build line",
-  ]
-}
-
-test "a row's family, release and compiler set tags that it doesn't list" with scenarios {
-  rows = """
-    phone  | android/arm64 | go1.26 !boringcrypto |
-    legacy | linux/amd64   | go1.18 gccgo         | boringcrypto
-    """
-  run = run_on(rows, [
-    ("a_linux.go", "package p\n"),
-    ("boring.go", tagged("boringcrypto")),
-    ("gcc.go", tagged("!gc")),
-    ("other.go", tagged("!unix")),
-  ])
-  expect run.exit_code == 1
-  expect run.stdout.lines() == [
-    "live\tsrc/a_linux.go\tphone (android/arm64) with no custom tags",
-    "live\tsrc/boring.go\tlegacy (linux/amd64) with goexperiment.boringcrypto",
-    "live\tsrc/gcc.go\tlegacy (linux/amd64) with no custom tags",
-    "undecided\tsrc/other.go\ton legacy, the table has to say how Go sets unix",
-  ]
-}
-
-test "with no platform left, a dead file keeps its caution and a stranded one has none"
-    with scenarios {
-  sources = [
-    ("a.go", "//go:build linux || ignore\n\npackage p\n"),
-    ("defs.h", "// Sizes.\n"),
-    ("probe.s", "//go:build ignore\n\n#include \"defs.h\"\n"),
-    ("race.go", "//go:build race\n\npackage p\n"),
-  ]
-  run = run_on(only_cgo_on, sources, "--all-sources --drop only")
-  expect run.exit_code == 1
-  expect run.stdout.lines() == [
-    "stranded\tsrc/a.go\tbuilt today on only (linux/amd64) with no custom tags; "
-      + "no platform is left",
-    "undecided\tsrc/defs.h\tprobe.s includes it",
-    "dead\tsrc/probe.s\tits constraint needs ignore; on only, ignore is off; "
-      + "CAUTION: files tagged ignore are often run by name, as by go generate",
-    "stranded\tsrc/race.go\tundecided today; no platform is left",
-  ]
-}
-
-test "a platform that isn't in the table can't be dropped" with scenarios {
-  expect run_on(only_cgo_on, [("a.go", "package p\n")], "--drop mac")
-    == refusal("there's no platform named mac to drop")
 }
 
 // From here on, what the command prints for a generated table is compared with go/build.
