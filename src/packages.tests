@@ -1,4 +1,5 @@
 import ./constraints
+import ./formulas { Formula }
 import ./sample_tables { scope_of, three_platforms }
 
 fn parsed(constraint: Str) -> Condition { constraints.parse(["//go:build {constraint}"]) }
@@ -57,27 +58,10 @@ test "the caps aren't on a whole folder" {
 
 type Name = a | b | linux | unix | cgo
 
-type Formula = leaf(Name) | no(Formula) | all(Formula, Formula) | one(Formula, Formula)
-
-fn Formula.condition(self) -> Condition {
-  match self {
-    :leaf(name) => :tag(name.name)
-    :no(inner) => :negated(inner.condition())
-    :all(left, right) => :both(left.condition(), right.condition())
-    :one(left, right) => :either(left.condition(), right.condition())
-  }
-}
-
-fn Formula.is_true(self, on: [Name]) -> Bool {
-  match self {
-    :leaf(name) => on.has(name)
-    :no(inner) => not inner.is_true(on)
-    :all(left, right) => left.is_true(on) and right.is_true(on)
-    :one(left, right) => left.is_true(on) or right.is_true(on)
-  }
-}
-
-test "the platform and its tags agree with a truth table" (own: Formula, beside: [Formula; 3]) {
+test "the platform and its tags agree with a truth table" (
+  own: Formula<Name>,
+  beside: [Formula<Name>; 3],
+) {
   scope = scope_of("win | windows/amd64 | | a cgo\nlinux | linux/amd64 | cgo | a b")
 
   // Each platform's builds, with the one that has no custom tags first.

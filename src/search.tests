@@ -1,4 +1,5 @@
 import ./condition { Condition }
+import ./formulas { Formula }
 import ./platforms { Platform }
 
 fn linux_with(custom: [Text]) -> Platform {
@@ -9,24 +10,8 @@ fn linux_with(custom: [Text]) -> Platform {
 // On `linux_with(["a", "b", "c"])`, linux is on, windows is off and cgo is unstated.
 type Name = a | b | c | linux | windows | cgo
 
-type Formula = leaf(Name) | no(Formula) | all(Formula, Formula) | one(Formula, Formula)
-
-fn Formula.condition(self) -> Condition {
-  match self {
-    :leaf(name) => :tag(name.name)
-    :no(inner) => :negated(inner.condition())
-    :all(left, right) => :both(left.condition(), right.condition())
-    :one(left, right) => :either(left.condition(), right.condition())
-  }
-}
-
-fn Formula.is_true(self, on: [Text]) -> Bool {
-  match self {
-    :leaf(name) => name == :linux or on.any(tag => tag == name.name)
-    :no(inner) => not inner.is_true(on)
-    :all(left, right) => left.is_true(on) and right.is_true(on)
-    :one(left, right) => left.is_true(on) or right.is_true(on)
-  }
+fn is_true_on_linux(formula: Formula<Name>, on: [Text]) -> Bool {
+  formula.is_true(Name.all.filter(tag => tag == :linux or on.has(tag.name)))
 }
 
 fn subsets(tags: [Text]) -> List<List<Text>> {
@@ -35,12 +20,17 @@ fn subsets(tags: [Text]) -> List<List<Text>> {
   found
 }
 
-test "the search agrees with a truth table" (first: Formula, second: Formula, third: Formula) {
-  formula = Formula.all(first, :all(second, third))
+test "the search agrees with a truth table" (
+  first: Formula<Name>,
+  second: Formula<Name>,
+  third: Formula<Name>,
+) {
+  formula: Formula<Name> = :all(first, :all(second, third))
   condition = formula.condition()
   match search(condition, linux_with(["a", "b", "c"]), 14) {  // 14 steps try all of three tags.
-    :builds(on) => expect formula.is_true(on) and formula.is_true(on + ["cgo"])
-    :ruled_out => expect not subsets(["a", "b", "c", "cgo"]).any(on => formula.is_true(on))
+    :builds(on) => expect is_true_on_linux(formula, on) and is_true_on_linux(formula, on + ["cgo"])
+    :ruled_out =>
+      expect not subsets(["a", "b", "c", "cgo"]).any(on => is_true_on_linux(formula, on))
     :unsettled(tags) => expect tags == ["cgo"] and condition.tags().has("cgo")
     :out_of_steps => panic("the search repeated itself")
   }
