@@ -1,8 +1,7 @@
 #!/bin/sh
 # Deletes the dead files that have no caution, and checks that Go still builds and generates.
 set -eu
-command -v go > /dev/null || { echo "go isn't installed" > "$SKIP_FILE"; exit 0; }
-export LC_ALL=C GOCACHE="$PWD/cache" GOFLAGS= GOTOOLCHAIN=local GOPROXY=off
+. "$(dirname "$0")/helpers/go_setup.sh"
 
 echo 'only | linux/amd64 | go1.26 cgo |' > table
 mkdir -p src/app src/third_party/x src/_third src/_tool src/tmpl

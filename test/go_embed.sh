@@ -2,8 +2,8 @@
 # Compares the built program with `go list`, on generated //go:embed lines. Of the files that no
 # platform compiles, it has to spare those that Go embeds, and no others.
 set -eu
-command -v go > /dev/null || { echo "go isn't installed" > "$SKIP_FILE"; exit 0; }
-export LC_ALL=C GOCACHE="$PWD/cache" GOFLAGS= GOTOOLCHAIN=local GOPROXY=off GODEBUG=
+. "$(dirname "$0")/helpers/go_setup.sh"
+export GODEBUG=
 
 # Every package gets these. Go passes over most of those below odd/, when it embeds that folder.
 cat > paths <<'END'

@@ -2,8 +2,7 @@
 # Tries the built program on every GOOS and GOARCH in the installed Go's own lists. If this fails
 # after Go is upgraded, add the new names to src/go_targets.stet.
 set -eu
-command -v go > /dev/null || { echo "go isn't installed" > "$SKIP_FILE"; exit 0; }
-export LC_ALL=C GOCACHE="$PWD/cache" GOFLAGS= GOTOOLCHAIN=local GOPROXY=off
+. "$(dirname "$0")/helpers/go_setup.sh"
 lists=$(go env GOROOT)/src/internal/syslist/syslist.go
 test -f "$lists" || { echo "this needs Go 1.24 or later" > "$SKIP_FILE"; exit 0; }
 

@@ -2,9 +2,8 @@
 # Asks the installed Go which tags it sets with no -tags flag, under each of its settings. A file
 # that needs one of them has to be undecided while the table is silent, and never dead.
 set -eu
-command -v go > /dev/null || { echo "go isn't installed" > "$SKIP_FILE"; exit 0; }
-export LC_ALL=C GOCACHE="$PWD/cache" GOFLAGS= GOTOOLCHAIN=local GOPROXY=off GOOS=linux CGO_ENABLED=1
-export GOMODCACHE="$PWD/modules" GOAMD64=v4 GOARM64=v9.5 GOPPC64=power10
+. "$(dirname "$0")/helpers/go_setup.sh"
+export GOOS=linux CGO_ENABLED=1 GOMODCACHE="$PWD/modules" GOAMD64=v4 GOARM64=v9.5 GOPPC64=power10
 
 tags_under() {
   env "$@" go list -e -f '{{with context}}{{.ReleaseTags}} {{.ToolTags}} {{.BuildTags}}{{end}}' unsafe |
