@@ -81,9 +81,10 @@ pub type Includes { includers: Map<Namesakes, FirstTwo> = Map() }
 
 // The includes and links that have been found so far. Each Int is the position of an entry.
 //
-// An entry is pending at first, and again whenever an includer of its name or a link to its file
-// may change its status. Only the first two includers of any Namesakes can, and the three links
-// that Links.add names. So the work ends, and doesn't grow with the square of a crowd of namesakes.
+// An entry is pending at first, and again whenever its name gains an includer or its file gains a
+// link. Only the first few of those matter, since one of any two isn't the entry itself. A name has
+// two Namesakes, which each keep two includers, and a file keeps three links. So an entry comes
+// back seven times at most, however many files share its name.
 type Chains {
   named: Map<Text, List<Int>> = Map(),
   same_file: Map<FileId, List<Int>> = Map(),

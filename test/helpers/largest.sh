@@ -1,4 +1,4 @@
-# Writes the table for the largest loads. It has 90 custom tags, and Linux comes after 40 other rows.
+# Writes the table for the largest loads. It has 90 custom tags, and 40 rows before Linux.
 tags=$(awk 'BEGIN { for (p = 0; p < 10; p++) for (h = 0; h < 9; h++) printf " p%d_%d", p, h }')
 {
   echo "* | | go1.26 | $tags"
